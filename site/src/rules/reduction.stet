@@ -1,0 +1,79 @@
+// Gauss's reduction, which keeps every step that it takes.
+import ./form { Form, carries, carrying_keeps_discriminant, entries_are_small }
+import ./matrix { Matrix }
+
+pub type Move = shift(Int) | flip
+
+pub fn Move.matrix(self) -> Matrix {
+  match self {
+    :shift(k) => Matrix.shift(k)
+    :flip => Matrix.flip()
+  }
+}
+
+// A form on the way, the move that led to it, and the product of all the moves so far. The first
+// step has no move.
+pub data Step { move: Move?, form: Form, matrix: Matrix }
+
+pub type Reduction { pub readonly start: Form, pub readonly steps: List<Step> }
+  claim @steps.size > 0 and @steps[0].form == @start and @steps[@steps.size - 1].form.is_reduced()
+  claim every step in @steps { step.form.discriminant() == @start.discriminant() }
+  claim every step in @steps { carries(step.matrix, @start, step.form) }
+  claim every at in 1..@steps.size {
+    @steps[at].move is some(move) and carries(move.matrix(), @steps[at - 1].form, @steps[at].form)
+  }
+
+pub fn Reduction.move_count(self) -> Int { @steps.size - 1 }
+
+pub fn Reduction.end(self) -> Step { @steps[@move_count()] }
+
+pub fn reduce(start: Form) -> Reduction {
+  claim result.start == start
+  claim terminates
+  claim never panics
+
+  var step = Step { move: none, form: start, matrix: Matrix.identity() }
+  var steps: List<Step> = [step]
+  while not step.form.is_reduced() {
+    invariant every earlier in steps { earlier.form.discriminant() == start.discriminant() }
+    decreases distance_left(step.form)
+
+    step = next_step(start, step)
+    steps.push(step)
+  }
+
+  Reduction { start, steps }
+}
+
+fn next_step(start: Form, step: Step) -> Step {
+  proved require carries(step.matrix, start, step.form) and not step.form.is_reduced()
+  claim carries(result.matrix, start, result.form)
+  claim result.form.discriminant() == start.discriminant()
+  claim result.move is some(made) and carries(made.matrix(), step.form, result.form)
+  claim distance_left(result.form) < distance_left(step.form)
+
+  proof entries_are_small(step.matrix, start, step.form)
+  (move, form) = next_move(step.form)
+  matrix = step.matrix.times(move.matrix())
+  proof carrying_keeps_discriminant(matrix, start, form)
+  Step { move, form, matrix }
+}
+
+// Returns Gauss's next move, and the form that it gives.
+fn next_move(form: Form) -> (Move, Form) {
+  proved require not form.is_reduced()
+  claim carries(result.0.matrix(), form, result.1)
+  claim distance_left(result.1) < distance_left(form)
+
+  Form { a, b, c } = form
+  if -a < b <= a { return (:flip, Form { a: c, b: -b, c: a }) }
+
+  // Just one k brings b + 2ak into the range −a < b ≤ a.
+  k = (a - b).floor_div(2 * a)
+  (:shift(k), Form { a, b: b + 2 * a * k, c: (a * k + b) * k + c })
+}
+
+// Each move lowers this. A flip lowers a or else makes b positive, and a shift brings b into range.
+spec fn distance_left(form: Form) -> Int {
+  3 * form.a + (if not (-form.a < form.b <= form.a) { 2 } else if form.b < 0 { 1 } else { 0 })
+}
