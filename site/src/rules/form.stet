@@ -41,57 +41,3 @@ pub spec fn carries(matrix: Matrix, from: Form, to: Form) -> Bool {
     and to.b == 2 * from.a * p * q + from.b * (p * s + q * r) + 2 * from.c * r * s
     and to.c == from.a * q * q + from.b * q * s + from.c * s * s
 }
-
-pub spec fn value_at(form: Form, x: Int, y: Int) -> Int {
-  form.a * x * x + form.b * x * y + form.c * y * y
-}
-
-// A slip in `carries` would spoil every claim that uses it, so this ties it to plain substitution.
-pub proof fn carrying_is_substitution(matrix: Matrix, from: Form, to: Form, x: Int, y: Int) {
-  require carries(matrix, from, to)
-
-  claim value_at(to, x, y)
-    == value_at(from, matrix.p * x + matrix.q * y, matrix.r * x + matrix.s * y)
-}
-
-pub proof fn carrying_keeps_discriminant(matrix: Matrix, from: Form, to: Form) {
-  require carries(matrix, from, to)
-
-  claim to.discriminant() == from.discriminant()
-}
-
-// This is why no product of matrices overflows.
-pub proof fn entries_are_small(matrix: Matrix, from: Form, to: Form) {
-  require carries(matrix, from, to)
-
-  claim is_small(matrix.p) and is_small(matrix.q) and is_small(matrix.r) and is_small(matrix.s)
-
-  small_value_has_small_point(from, matrix.p, matrix.r)
-  small_value_has_small_point(from, matrix.q, matrix.s)
-}
-
-pub spec fn is_small(n: Int) -> Bool { -2 * max_coefficient <= n <= 2 * max_coefficient }
-
-proof fn small_value_has_small_point(form: Form, x: Int, y: Int) {
-  require 1 <= value_at(form, x, y) <= max_coefficient
-
-  claim is_small(x) and is_small(y)
-
-  // Complete the square, in each variable.
-  (a, b, c) = (form.a, form.b, form.c)
-  (gap, value) = (4 * a * c - b * b, value_at(form, x, y))
-  prove 4 * a * value == (2 * a * x + b * y) * (2 * a * x + b * y) + gap * y * y
-  prove 4 * c * value == (2 * c * y + b * x) * (2 * c * y + b * x) + gap * x * x
-  term_is_small(a, value, 2 * a * x + b * y, gap, y)
-  term_is_small(c, value, 2 * c * y + b * x, gap, x)
-}
-
-proof fn term_is_small(outer: Int, value: Int, rest: Int, gap: Int, n: Int) {
-  require 1 <= outer <= max_coefficient and 1 <= value <= max_coefficient and gap >= 1
-  require 4 * outer * value == rest * rest + gap * n * n
-
-  claim is_small(n)
-
-  mul_monotonic(1, gap, n * n)
-  prove n * n <= 4 * max_coefficient * max_coefficient
-}

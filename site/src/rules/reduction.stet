@@ -1,5 +1,6 @@
 // Gauss's reduction, which keeps every step that it takes.
-import ./form { Form, carries, carrying_keeps_discriminant, entries_are_small }
+import ./form { Form, carries }
+import ./lemmas { carrying_keeps_discriminant, entries_are_small }
 import ./matrix { Matrix }
 
 pub type Move = shift(Int) | flip

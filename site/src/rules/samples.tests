@@ -3,13 +3,13 @@
 import ./form { Form, Outer }
 import ./matrix { Matrix }
 
-pub fn form(a: Int, b: Int, c: Int) -> Form { Form { a, b, c } }
+pub fn form_of(a: Int, b: Int, c: Int) -> Form { Form { a, b, c } }
 
 // Returns a form whose discriminant is nearly as close to 0 as a and c allow, so that its root is
 // close to the real axis and takes many moves.
 pub fn thin_form(a: Outer, c: Outer, is_b_negative: Bool) -> Form {
   b = (4 * a * c - 1).isqrt()
-  form(a, if is_b_negative { -b } else { b }, c)
+  form_of(a, if is_b_negative { -b } else { b }, c)
 }
 
 fn evaluate(f: Form, x: i128, y: i128) -> i128 { x * x * f.a + x * y * f.b + y * y * f.c }

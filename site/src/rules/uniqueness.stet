@@ -1,0 +1,58 @@
+// Gauss's theorem that a class has only one reduced form. Nothing here runs. It's what lets the
+// page say that two forms are not equivalent.
+import ./form { Form, carries }
+import ./lemmas { carrying_keeps_discriminant, entries_are_small, inverse_carries_back, value_at }
+import ./matrix { Matrix }
+
+pub proof fn reduced_form_is_unique(matrix: Matrix, from: Form, to: Form) {
+  require from.is_reduced() and to.is_reduced() and carries(matrix, from, to)
+
+  claim from == to
+
+  entries_are_small(matrix, from, to)
+  inverse_carries_back(matrix, from, to)
+  outer_coefficients_are_least(matrix, from, to)
+  outer_coefficients_are_least(matrix.inverse(), to, from)
+
+  // The forms have the same a and c, so the discriminant fixes b but for its sign.
+  carrying_keeps_discriminant(matrix, from, to)
+  prove (to.b - from.b) * (to.b + from.b) == 0
+
+  // On the boundary neither b is negative. Off it, the matrix has to be a shift.
+  if from.a < from.c {
+    if matrix.r != 0 { value_is_at_least_c(from, matrix.p, matrix.r) }
+    prove matrix.r == 0
+    prove to.b == from.b + 2 * from.a * (matrix.p * matrix.q)
+    prove matrix.p * matrix.q == 0
+  }
+}
+
+// No form in the class has a smaller a or a smaller max(a, c) than a reduced one.
+proof fn outer_coefficients_are_least(matrix: Matrix, from: Form, to: Form) {
+  require from.is_reduced() and carries(matrix, from, to)
+
+  claim from.a <= to.a and from.c <= max(to.a, to.c)
+
+  if matrix.r != 0 {
+    value_is_at_least_c(from, matrix.p, matrix.r)
+  } else {
+    value_is_at_least_c(from, matrix.q, matrix.s)
+    mul_monotonic(1, matrix.p * matrix.p, from.a)
+  }
+}
+
+proof fn value_is_at_least_c(form: Form, x: Int, y: Int) {
+  require form.is_reduced() and y != 0
+
+  claim value_at(form, x, y) >= form.c
+
+  (a, c) = (form.a, form.c)
+  cross = max(x * y, -x * y)
+  mul_monotonic(-a, form.b, cross)
+  mul_monotonic(form.b, a, cross)
+  prove form.b * x * y >= -a * cross
+  prove (x - y) * (x - y) >= 0 and (x + y) * (x + y) >= 0
+  prove x * x - cross + y * y >= 1
+  mul_monotonic(1, x * x - cross + y * y, a)
+  mul_monotonic(1, y * y, c - a)
+}
