@@ -1,0 +1,97 @@
+// The reduced forms of one discriminant, which are one for each class.
+import ./form { Form }
+
+// The search tries about |D| / 3 pairs, and past this it would hold up the page.
+pub const max_listed = 10_000_000
+
+pub type Listable = Int where -max_listed <= it < 0
+
+// Returns the forms in order of a, and then of b.
+pub fn reduced_forms(discriminant: Listable) -> List<Form> {
+  claim every form in result { belongs(form, discriminant) }
+  claim every form: Form {
+    if belongs(form, discriminant) { result.has(form) }
+  }
+
+  claim every at in 1..result.size { comes_before(result[at - 1], result[at]) }
+
+  var forms = List<Form>()
+  var a = 1
+  while 3 * a * a <= -discriminant {
+    invariant every form in forms { form.a < a }
+    invariant every form: Form {
+      if belongs(form, discriminant) and form.a < a { forms.has(form) }
+    }
+
+    forms += reduced_forms_from(a, discriminant)
+    a += 1
+  }
+
+  prove every form: Form {
+    if belongs(form, discriminant) { form.a < a }
+  } by {
+    a_is_bounded(form, a)
+  }
+
+  forms
+}
+
+fn reduced_forms_from(a: Int, discriminant: Listable) -> List<Form> {
+  require 1 <= a <= max_listed
+  claim every form in result { belongs(form, discriminant) and form.a == a }
+  claim every form: Form {
+    if belongs(form, discriminant) and form.a == a { result.has(form) }
+  }
+
+  claim every at in 1..result.size { result[at - 1].b < result[at].b }
+
+  var forms = List<Form>()
+  for b in (1 - a)..(a + 1) {
+    invariant every form in forms { belongs(form, discriminant) and form.a == a and form.b < b }
+    invariant every form: Form {
+      if belongs(form, discriminant) and form.a == a and form.b < b { forms.has(form) }
+    }
+
+    if completed(a, b, discriminant) is some(form) and form.is_reduced() { forms.push(form) }
+  }
+
+  forms
+}
+
+// Returns the form of this discriminant that begins with a and b, if there is one.
+fn completed(a: Int, b: Int, discriminant: Listable) -> Form? {
+  require a >= 1
+  claim if result is some(form) {
+    form.a == a and form.b == b and form.discriminant() == discriminant
+  }
+
+  claim every form: Form {
+    if form.a == a and form.b == b and form.discriminant() == discriminant { result == form }
+  }
+
+  four_ac = b * b - discriminant
+  if four_ac % (4 * a) != 0 { return none }
+  Form.checked(a, b, four_ac / (4 * a))
+}
+
+// The class number h(D) counts only the primitive forms.
+pub fn class_number(forms: [Form]) -> Int { forms.count(form => common_factor(form) == 1) }
+
+pub fn common_factor(form: Form) -> Int { form.a.gcd(form.b).gcd(form.c) }
+
+spec fn belongs(form: Form, discriminant: Int) -> Bool {
+  form.is_reduced() and form.discriminant() == discriminant
+}
+
+spec fn comes_before(first: Form, second: Form) -> Bool {
+  first.a < second.a or (first.a == second.a and first.b < second.b)
+}
+
+// A reduced form has |D| = 4ac − b² ≥ 3a².
+proof fn a_is_bounded(form: Form, bound: Int) {
+  require form.is_reduced() and bound >= 1 and 3 * bound * bound > -form.discriminant()
+
+  claim form.a < bound
+
+  prove form.b * form.b <= form.a * form.a <= form.a * form.c
+}
