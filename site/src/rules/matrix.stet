@@ -28,6 +28,8 @@ pub fn Matrix.times(self, other: Matrix) -> Matrix {
 
 pub fn Matrix.inverse(self) -> Matrix { Matrix { p: @s, q: -@q, r: -@r, s: @p } }
 
+pub fn Matrix.negated(self) -> Matrix { Matrix { p: -@p, q: -@q, r: -@r, s: -@s } }
+
 pub fn Matrix.determinant(self) -> Int {
   claim result == 1
 
