@@ -1,0 +1,41 @@
+import ../text/entry { Entry }
+
+// The three coefficients, set in the polynomial that they belong to.
+pub view FormFields(name: Literal, entry: Entry, on.enter: Entry) {
+  <fieldset class="form-{name}" aria-label="The form {name}">
+    <div class="polynomial math">
+      <i class="name">{name}</i>
+      <Coefficient
+        label="a of {name}"
+        text={entry.a}
+        on.enter={on.enter(Entry { ..entry, a: value })}
+      />
+      <span><i>"x"</i>"² +"</span>
+      <Coefficient
+        label="b of {name}"
+        text={entry.b}
+        on.enter={on.enter(Entry { ..entry, b: value })}
+      />
+      <span><i>"xy"</i>" +"</span>
+      <Coefficient
+        label="c of {name}"
+        text={entry.c}
+        on.enter={on.enter(Entry { ..entry, c: value })}
+      />
+      <span><i>"y"</i>"²"</span>
+    </div>
+    if entry.read() is :invalid(problem) { <p class="alert warning" role="alert">{problem}</p> }
+  </fieldset>
+}
+
+// This has no numeric `inputmode`, since that keyboard has no minus sign on an iPhone.
+view Coefficient(label: Str, text: Text, on.enter: Text) {
+  <input
+    aria-label={label}
+    autocomplete="off"
+    placeholder={label.first_bytes(1)}
+    class.long={text.size > 5}
+    value={text}
+    on.input={on.enter(value)}
+  />
+}
