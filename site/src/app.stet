@@ -1,7 +1,9 @@
 import ./state/study
+import ./views/chain { Chain }
 import ./views/form_fields { FormFields }
 import ./views/plane { Plane }
 import ./views/route { Route }
+import ./views/transport { Transport }
 
 view Page() {
   <main>
@@ -11,9 +13,13 @@ view Page() {
     </header>
     <div class="workspace">
       <FormFields name="f" entry={study.first_entry} on.enter={study.enter_first(value)}/>
-      <Plane label="The route of f's root through the tiled upper half-plane">
-        if study.first is some(reduction) { <Route name="f" reduction={reduction}/> }
-      </Plane>
+      <div class="stack">
+        <Plane label="The route of f's root through the tiled upper half-plane">
+          if study.first is some(reduction) { <Route name="f" reduction={reduction}/> }
+        </Plane>
+        <Transport/>
+        if study.first is some(reduction) { <Chain name="f" reduction={reduction}/> }
+      </div>
     </div>
   </main>
 }

@@ -1,12 +1,67 @@
-import test_tabs { css, open_tab }
+import test_tabs { css, wait }
+
+import ./reading { enter, is_marked_at, open, text_of }
 
 with test_tabs
 
 test "the picture follows the form, and has no route while the form is wrong" {
-  tab = open_tab("/")
+  tab = open()
   expect tab.count(css(".hop")) == 5
   tab.type("b of f", "-68")
   expect tab.has_text(css(".alert"), "indefinite") and tab.count(css(".hop")) == 0
   tab.type("b of f", "-30")
   expect tab.count(css(".alert")) == 0 and tab.count(css(".hop")) == 1
+}
+
+test "every step is listed with its move, its form and its matrix" {
+  tab = open()
+  expect tab.texts(css(".chain small"))
+    == ["start of f", "shift T", "flip S", "shift T⁻²", "flip S", "shift T"]
+  expect text_of(tab, ".chain .triple")
+    == "(24, −67, 47) (24, −19, 4) (4, 19, 24) (4, 3, 2) (2, −3, 4) (2, 1, 3)"
+  expect text_of(tab, ".chain .matrix span")
+    == ["1 0 0 1", "1 1 0 1", "1 −1 1 0", "1 −3 1 −2", "−3 −1 −2 −1", "−3 −4 −2 −3"].join(" ")
+}
+
+test "the root stands where each step's form puts it" {
+  tab = open()
+  for (x, y) in [(1.396, 0.1), (0.396, 0.1), (-2.375, 0.599), (-0.375, 0.599), (0.75, 1.199)] {
+    expect is_marked_at(tab, "f", x, y)
+    tab.click("Next")
+    wait(2s)
+  }
+
+  expect is_marked_at(tab, "f", -0.25, 1.199) and text_of(tab, ".caption") == "(2, 1, 3)"
+  expect tab.is_disabled("Next") and tab.count(css(".hop.done")) == 5
+}
+
+test "a pause lets the root land, and a replay starts over" {
+  tab = open()
+  tab.click("Play")
+  wait(2s)
+  tab.click("Pause")
+  wait(10s)
+  expect text_of(tab, "#progress") == "Step 2 of 5" and is_marked_at(tab, "f", -2.375, 0.599)
+  tab.click("Play")
+  wait(10s)
+  expect text_of(tab, "#progress") == "Step 5 of 5"
+  tab.click("Replay")
+  expect text_of(tab, "#progress") == "Step 0 of 5"
+}
+
+test "quick presses all count" {
+  tab = open()
+  for button in ["Next", "Next", "Next", "Back"] { tab.click(button) }
+  wait(5s)
+  expect text_of(tab, "#progress") == "Step 2 of 5"
+}
+
+test "a new form in the middle of a hop starts from its own first step" {
+  tab = open()
+  tab.click("Play")
+  wait(4s)
+  enter(tab, "f", 2, -2, 3)
+  wait(5s)
+  expect text_of(tab, "#progress") == "Step 0 of 1" and is_marked_at(tab, "f", 0.5, 1.118)
+  expect tab.is_visible("Play")
 }

@@ -1,10 +1,14 @@
 // The form that is being studied.
 import ../rules/reduction { reduce }
 import ../text/entry { Entry }
+import ./playback
 
 pub var first_entry = Entry { a: "24", b: "-67", c: "47" }
 
 // This is none while the entry is wrong, so that no result is ever shown for an earlier form.
 pub live first = @first_entry.read().value().map(form => reduce(form))
 
-pub fn enter_first(entry: Entry) { @first_entry = entry }
+pub fn enter_first(entry: Entry) {
+  @first_entry = entry
+  playback.jump_to(0)
+}

@@ -1,0 +1,63 @@
+// How far through the reduction the page is.
+import ../geometry/geodesic
+import ../geometry/point { Point, root_of }
+import ../rules/reduction { Reduction }
+import ./motion
+import ./study
+
+const seconds_a_hop = 1.2
+
+// This counts moves, and has a fraction while the root is in the air.
+var position = 0.0
+var goal = 0
+pub var is_playing = false
+
+pub live last = study.first?.move_count() else 0
+
+// The step that the root last stood on, which is the one that the figures describe.
+pub live step = whole(if F64(@goal) < @position { @position.ceil() } else { @position.floor() })
+
+// The step that the root will stand on when this hop is over.
+pub live landing = @step + (@goal - @step).sign()
+
+pub live is_finished = @last > 0 and @position == F64(@last)
+
+task hop {
+  run while @position != F64(@goal)
+
+  var last_frame = await Window.next_frame()
+  loop {
+    now = await Window.next_frame()
+    stride = motion.seconds_between(last_frame, now) / seconds_a_hop
+    last_frame = now
+    @position = F64(@goal).clamp(@position - stride, @position + stride)
+    if @position == F64(@goal) { @is_playing = false }
+  }
+}
+
+pub fn jump_to(index: Int) { (@position, @goal, @is_playing) = (F64(index), index, false) }
+
+// A hop that's under way ends at once, so every press counts.
+pub fn hop_by(moves: Int) {
+  jump_to(@landing)
+  @goal = (@goal + moves).clamp(0, @last)
+}
+
+// A pause lets the root land, and playing from the end starts over.
+pub fn play_or_pause() {
+  if @is_playing {
+    (@goal, @is_playing) = (@landing, false)
+  } else if @last > 0 {
+    if @is_finished { jump_to(0) }
+    (@goal, @is_playing) = (@last, true)
+  }
+}
+
+pub fn root_now(reduction: Reduction) -> Point {
+  index = whole(@position.floor())
+  next = reduction.steps.get(index + 1) else return root_of(reduction.end().form)
+  share = motion.eased(@position - F64(index))
+  geodesic.along(root_of(reduction.steps[index].form), root_of(next.form), share)
+}
+
+fn whole(moves: F64) -> Int { moves.to_int_clamped(0, @last) }
