@@ -25,3 +25,32 @@ html, body { background: var(--paper) }
 /* Whatever belongs to one of the two forms has its color. */
 .form-f { --ink: var(--first) }
 .form-g { --ink: var(--second) }
+
+/* These are the parts that the side panels share. */
+.examples { display: flex; flex-wrap: wrap; gap: 0.35rem }
+.examples button { border-radius: 1rem; font-weight: 400 }
+
+.card h2 { font: 500 1.6rem / 1.2 var(--font-math); letter-spacing: 0 }
+
+.facts {
+  display: grid;
+  grid-template-columns: auto minmax(0, 1fr);
+  align-items: center;
+  gap: 0.5rem 1rem;
+  margin: 0;
+}
+
+.facts dt { color: var(--muted-foreground) }
+
+.facts dd {
+  display: flex;
+  flex-wrap: wrap;
+  align-items: center;
+  gap: 0 0.75rem;
+  margin: 0;
+  font: 1.1rem var(--font-math);
+  overflow-wrap: anywhere;
+}
+
+.remark { padding: 0.7rem 0.85rem; border-radius: 0.5rem; background: var(--muted); line-height: 1.5 }
+.golden { background: color-mix(in srgb, var(--gold) 25%, var(--card)) }

@@ -2,6 +2,7 @@ import ./state/study
 import ./views/chain { Chain }
 import ./views/form_fields { FormFields }
 import ./views/plane { Plane }
+import ./views/reduce_panel { ReducePanel }
 import ./views/route { Route }
 import ./views/transport { Transport }
 
@@ -12,7 +13,10 @@ view Page() {
       <p class="muted">"Shift and flip a form until its root hops into the golden tile."</p>
     </header>
     <div class="workspace">
-      <FormFields name="f" entry={study.first_entry} on.enter={study.enter_first(value)}/>
+      <div class="stack">
+        <FormFields name="f" entry={study.first_entry} on.enter={study.enter_first(value)}/>
+        <ReducePanel/>
+      </div>
       <div class="stack">
         <Plane label="The route of f's root through the tiled upper half-plane">
           if study.first is some(reduction) { <Route name="f" reduction={reduction}/> }

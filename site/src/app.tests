@@ -65,3 +65,42 @@ test "a new form in the middle of a hop starts from its own first step" {
   expect text_of(tab, "#progress") == "Step 0 of 1" and is_marked_at(tab, "f", 0.5, 1.118)
   expect tab.is_visible("Play")
 }
+
+test "the panel describes the step that is chosen" {
+  tab = open()
+  tab.click(css(".chain li:nth-child(4) button"))
+  expect text_of(tab, "#polynomial") == "4x² + 3xy + 2y²"
+  expect text_of(tab, "#substitution") == "f(x − 3y, x − 2y)"
+  expect text_of(tab, "#matrix .matrix span, #matrix small") == "1 −3 1 −2 det = 1"
+  expect text_of(tab, "#discriminant") == "−23" and text_of(tab, "#root") == "(−3 + √−23) / 8"
+  expect text_of(tab, "#explanation").starts_with("Next, flip. a = 4 is more than c = 2")
+}
+
+test "each example ends where its name says" {
+  tab = open()
+  for (example, reduced) in [
+    ("On the wall", "2x² + 2xy + 3y²"),
+    ("On the arc", "2x² + xy + 2y²"),
+    ("x² + y² in disguise", "x² + y²"),
+  ] {
+    tab.click(example)
+    tab.click(css(".chain li:last-child button"))
+    expect text_of(tab, "#polynomial") == reduced
+    expect text_of(tab, "#explanation").starts_with("Reduced. The root is on the boundary")
+  }
+}
+
+test "a form that is already reduced has nothing to play" {
+  tab = open()
+  enter(tab, "f", 1, 1, 41)
+  expect tab.is_disabled("Play") and tab.is_disabled("Back") and tab.is_disabled("Next")
+  expect text_of(tab, "#discriminant") == "−163"
+}
+
+test "a field that is emptied late in a reduction leaves no old result" {
+  tab = open()
+  tab.click(css(".chain li:last-child button"))
+  tab.type("c of f", "")
+  expect text_of(tab, ".alert") == "Enter a whole number for c."
+  expect tab.count(css("#polynomial, .chain, .marker")) == 0 and tab.is_disabled("Play")
+}

@@ -1,5 +1,6 @@
 // Writes numbers, forms and moves as a textbook would.
 import ../rules/form { Form }
+import ../rules/matrix { Matrix }
 import ../rules/reduction { Move }
 
 const raised_digits: List<Text> = ["⁰", "¹", "²", "³", "⁴", "⁵", "⁶", "⁷", "⁸", "⁹"]
@@ -15,6 +16,10 @@ pub fn triple(form: Form) -> Text { "({form.a}, {integer(form.b)}, {form.c})" }
 pub fn polynomial(form: Form) -> Text { sum_of([form.a, form.b, form.c], ["x²", "xy", "y²"]) }
 
 pub fn linear(of_x: Int, of_y: Int) -> Text { sum_of([of_x, of_y], ["x", "y"]) }
+
+pub fn substitution(matrix: Matrix) -> Text {
+  "f({linear(matrix.p, matrix.q)}, {linear(matrix.r, matrix.s)})"
+}
 
 // Writes (−b + √D) / 2a. It isn't put in lowest terms, so that D can be seen at every step.
 pub fn root(form: Form) -> Text {
