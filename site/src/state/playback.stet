@@ -2,10 +2,9 @@
 import ../geometry/geodesic
 import ../geometry/point { Point, root_of }
 import ../rules/reduction { Reduction }
+import ./camera
 import ./motion
 import ./study
-
-const seconds_a_hop = 1.2
 
 // This counts moves, and has a fraction while the root is in the air.
 var position = 0.0
@@ -28,14 +27,25 @@ task hop {
   var last_frame = await Window.next_frame()
   loop {
     now = await Window.next_frame()
-    stride = motion.seconds_between(last_frame, now) / seconds_a_hop
+    stride = motion.seconds_between(last_frame, now) / seconds_for_hop()
     last_frame = now
     @position = F64(@goal).clamp(@position - stride, @position + stride)
     if @position == F64(@goal) { @is_playing = false }
   }
 }
 
-pub fn jump_to(index: Int) { (@position, @goal, @is_playing) = (F64(index), index, false) }
+// A close-up zooms out and in again during a long hop, which needs more time.
+fn seconds_for_hop() -> F64 {
+  usual = 1.2
+  (:close_up, some(reduction)) = (camera.framing, study.first) else return usual
+  (from, to) = (root_at(reduction, @step), root_at(reduction, @landing))
+  usual + 0.2 * from.hyperbolic_distance(to)
+}
+
+pub fn jump_to(index: Int) {
+  if camera.framing is :close_up and @position != F64(index) { camera.glide() }
+  (@position, @goal, @is_playing) = (F64(index), index, false)
+}
 
 // A hop that's under way ends at once, so every press counts.
 pub fn hop_by(moves: Int) {
@@ -55,9 +65,16 @@ pub fn play_or_pause() {
 
 pub fn root_now(reduction: Reduction) -> Point {
   index = whole(@position.floor())
-  next = reduction.steps.get(index + 1) else return root_of(reduction.end().form)
+  (from, to) = (root_at(reduction, index), root_at(reduction, index + 1))
   share = motion.eased(@position - F64(index))
-  geodesic.along(root_of(reduction.steps[index].form), root_of(next.form), share)
+  if share == 0.0 { return from }
+
+  // Both take the same path. Each is the pace that looks even in its framing.
+  if camera.framing is :close_up { from.toward(to, share) } else { geodesic.along(from, to, share) }
+}
+
+fn root_at(reduction: Reduction, index: Int) -> Point {
+  root_of(reduction.steps[min(index, reduction.move_count())].form)
 }
 
 fn whole(moves: F64) -> Int { moves.to_int_clamped(0, @last) }

@@ -1,3 +1,7 @@
 .plane { position: relative; overflow: hidden; border-radius: 0.9rem; background: var(--night) }
 
-svg { display: block; width: 100%; user-select: none }
+/* The picture only moves sideways, so a finger that goes up or down still scrolls the page. */
+svg { display: block; width: 100%; user-select: none; touch-action: pan-y; cursor: grab }
+
+/* The buttons sit in this box's bottom corner, which keeps them clear of the axis. */
+.zoom { position: absolute; inset: 3.25rem 0 auto }

@@ -1,5 +1,6 @@
 import icons { Icon }
 
+import ../state/camera
 import ../state/playback
 
 // The buttons that step through a reduction.
@@ -23,5 +24,13 @@ pub view Transport() {
     <span id="progress" class="muted number" role="status">
       if playback.last > 0 { "Step {playback.step} of {playback.last}" }
     </span>
+    <div class="segmented end" role="group" aria-label="Camera">
+      <button aria-pressed={camera.framing is :whole} on.click={camera.choose(:whole)}>
+        "Whole route"
+      </button>
+      <button aria-pressed={camera.framing is :close_up} on.click={camera.choose(:close_up)}>
+        "Follow the root"
+      </button>
+    </div>
   </div>
 }

@@ -1,0 +1,51 @@
+import test_tabs { css, wait }
+
+import ./reading { enter, is_marked_at, open, tick_at, translation }
+
+with test_tabs
+
+test "the buttons zoom, and the root keeps its place on the axis" {
+  tab = open()
+  unit = tick_at(tab, "1") - tick_at(tab, "0")
+  tab.click("Zoom out")
+  expect (tick_at(tab, "1") - tick_at(tab, "0")).is_near(unit / 2.0, 0.01)
+  expect is_marked_at(tab, "f", 1.396, 0.1)
+  tab.click("Whole route")
+  wait(2s)
+  expect (tick_at(tab, "1") - tick_at(tab, "0")).is_near(unit, 0.01)
+}
+
+test "a root that is too deep to see is followed, and stays in the middle" {
+  tab = open()
+  tab.click("A deep dive")
+  wait(3s)
+  expect tab.attribute("Follow the root", "aria-pressed") == "true"
+  tab.click("Play")
+  for _ in 0..6 {
+    wait(1s)
+    expect translation(tab, ".marker") == (450.0, 258.5)
+  }
+}
+
+test "the most extreme forms can be followed home" {
+  tab = open()
+  most = 1_000_000_000
+  (a, b, c) = each((most, 1 - 2 * most, most), (most, 0, 1), (1, 63_245, most), (most, 63_245, 1))
+  enter(tab, "f", a, b, c)
+  tab.click("Follow the root")
+  tab.click("Play")
+  wait(20s)
+  expect tab.is_visible("Replay") and tab.count(css(".marker")) == 1
+}
+
+test "a drag slides the picture, and stops when it's let go" {
+  tab = open()
+  before = tick_at(tab, "0")
+  tab.point_at(css("#plane"), 300, 100)
+  tab.pointer_down()
+  tab.point_at(css("#plane"), 200, 100)
+  tab.pointer_up()
+  tab.point_at(css("#plane"), 100, 100)
+  expect tick_at(tab, "0").is_near(before - 100.0, 1.0)
+  expect tab.value("a of f") == "24"
+}
