@@ -22,6 +22,16 @@ html, body { background: var(--paper) }
   font-variant-numeric: lining-nums;
 }
 
+/* This keeps words in the picture readable on any tile. */
+.outlined {
+  fill: var(--chalk);
+  stroke: var(--night);
+  stroke-width: 4;
+  stroke-linejoin: round;
+  paint-order: stroke;
+  font-size: 18px;
+}
+
 /* Whatever belongs to one of the two forms has its color. */
 .form-f { --ink: var(--first) }
 .form-g { --ink: var(--second) }

@@ -18,7 +18,11 @@ view Page() {
         <ReducePanel/>
       </div>
       <div class="stack">
-        <Plane label="The route of f's root through the tiled upper half-plane">
+        <Plane
+          label="The route of f's root through the tiled upper half-plane"
+          reduced={study.first?.end().form}
+          on.pick={study.show_first(value)}
+        >
           if study.first is some(reduction) { <Route name="f" reduction={reduction}/> }
         </Plane>
         <Transport/>

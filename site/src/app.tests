@@ -104,3 +104,12 @@ test "a field that is emptied late in a reduction leaves no old result" {
   expect text_of(tab, ".alert") == "Enter a whole number for c."
   expect tab.count(css("#polynomial, .chain, .marker")) == 0 and tab.is_disabled("Play")
 }
+
+test "scrambling changes the form and keeps its class" {
+  tab = open()
+  enter(tab, "f", 2, -1, 3)
+  for _ in 0..5 {
+    tab.click("Scramble f")
+    expect tab.count(css(".hop")) >= 3 and tab.texts(css(".chain .triple")).last() == "(2, −1, 3)"
+  }
+}

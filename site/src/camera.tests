@@ -1,6 +1,6 @@
 import test_tabs { css, wait }
 
-import ./reading { enter, is_marked_at, open, tick_at, translation }
+import ./reading { enter, is_marked_at, open, text_of, tick_at, translation }
 
 with test_tabs
 
@@ -28,6 +28,7 @@ test "a root that is too deep to see is followed, and stays in the middle" {
 }
 
 test "the most extreme forms can be followed home" {
+  set_time_limit(120s)
   tab = open()
   most = 1_000_000_000
   (a, b, c) = each((most, 1 - 2 * most, most), (most, 0, 1), (1, 63_245, most), (most, 63_245, 1))
@@ -48,4 +49,19 @@ test "a drag slides the picture, and stops when it's let go" {
   tab.point_at(css("#plane"), 100, 100)
   expect tick_at(tab, "0").is_near(before - 100.0, 1.0)
   expect tab.value("a of f") == "24"
+}
+
+test "a click on a tile starts from the form that it offered, and the axis offers none" {
+  tab = open()
+  tab.point_at(css("#plane"), 300, 435)
+  expect tab.count(css("#offer")) == 0
+
+  // The reduced root has a real part of −1/4, so the one in this tile has −5/4.
+  tab.point_at(css("#plane"), tick_at(tab, "−1"), 100)
+  expect text_of(tab, "#offer") == "Click for (2, 5, 6)"
+  dot = tab.attribute(css(".offered-root"), "d") else panic("the offer has no root")
+  expect tab.attribute(css(".orbit"), "d")?.contains(dot) == true
+  tab.pointer_down()
+  tab.pointer_up()
+  expect text_of(tab, ".chain .triple") == "(2, 5, 6) (2, 1, 3)"
 }

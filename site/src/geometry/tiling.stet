@@ -1,4 +1,5 @@
 // The images of the fundamental domain under the modular group, which tile the half-plane.
+import ../rules/form { Form }
 import ../rules/matrix { Matrix }
 import ./geodesic { arch_through, path_through }
 import ./point { Point }
@@ -37,6 +38,9 @@ pub fn tile_at(point: Point) -> Tile {
     matrix = matrix.times(Matrix.flip())
   }
 }
+
+// Returns the form of this class whose root is in the tile, or none if it's past the limit.
+pub fn Tile.form_like(self, reduced: Form) -> Form? { reduced.transformed(@matrix.inverse()) }
 
 // Returns which of the six cosets of Γ(2) the matrix is in. Tiles that share an edge never share a
 // coset, and those at one cusp alternate between 2n and 2n + 1.

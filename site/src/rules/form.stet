@@ -34,6 +34,20 @@ pub fn Form.is_reduced(self) -> Bool {
   -@a < @b <= @a and (@a < @c or (@a == @c and @b >= 0))
 }
 
+// Returns the form after this change of variables, or none if that's past the limit.
+pub fn Form.transformed(self, matrix: Matrix) -> Form? {
+  claim if result is some(form) { carries(matrix, self, form) }
+
+  // A larger entry can't give a form within the limit, as `entries_are_small` in lemmas.stet shows.
+  if not matrix.entries().all(entry => Middle.of(entry) is not none) { return none }
+  (p, q, r, s) = (i128(matrix.p), i128(matrix.q), i128(matrix.r), i128(matrix.s))
+  Form.checked(
+    try Int.of(p * p * @a + p * r * @b + r * r * @c),
+    try Int.of(2 * p * q * @a + (p * s + q * r) * @b + 2 * r * s * @c),
+    try Int.of(q * q * @a + q * s * @b + s * s * @c),
+  )
+}
+
 // This says that from(px + qy, rx + sy) is to(x, y), coefficient by coefficient.
 pub spec fn carries(matrix: Matrix, from: Form, to: Form) -> Bool {
   (p, q, r, s) = (matrix.p, matrix.q, matrix.r, matrix.s)

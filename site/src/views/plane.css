@@ -2,6 +2,7 @@
 
 /* The picture only moves sideways, so a finger that goes up or down still scrolls the page. */
 svg { display: block; width: 100%; user-select: none; touch-action: pan-y; cursor: grab }
+svg.offering { cursor: pointer }
 
 /* The buttons sit in this box's bottom corner, which keeps them clear of the axis. */
 .zoom { position: absolute; inset: 3.25rem 0 auto }

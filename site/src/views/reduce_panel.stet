@@ -1,8 +1,9 @@
+import icons { Icon }
+
 import ../rules/form { Form }
 import ../rules/reduction { Reduction }
 import ../state/playback
 import ../state/study
-import ../text/entry { Entry }
 import ../text/explanation
 import ../text/notation
 import ./matrix_box { MatrixBox }
@@ -20,10 +21,11 @@ const examples: List<Example> = [
 pub view ReducePanel() {
   <div class="examples" role="group" aria-label="Examples">
     for example in examples {
-      <button class="small" on.click={study.enter_first(Entry.showing(example.form))}>
-        {example.label}
-      </button>
+      <button class="small" on.click={study.show_first(example.form)}>{example.label}</button>
     }
+    <button class="small" disabled={study.first is none} on.click={study.scramble()}>
+      <Icon name={icons.shuffle}/> "Scramble f"
+    </button>
   </div>
   if study.first is some(reduction) { <CurrentStep reduction={reduction}/> }
 }

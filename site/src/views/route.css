@@ -8,14 +8,5 @@
 .disc { fill: var(--ink); stroke: var(--night); stroke-width: 2 }
 .letter { fill: var(--night); font-size: 15px; font-style: italic; text-anchor: middle }
 
-.caption {
-  translate: var(--across, 16px) var(--down, -13px);
-  fill: var(--chalk);
-  stroke: var(--night);
-  stroke-width: 4;
-  stroke-linejoin: round;
-  paint-order: stroke;
-  font-size: 18px;
-}
-
+.caption { translate: var(--across, 16px) var(--down, -13px) }
 .caption.before { --across: -16px; text-anchor: end }

@@ -52,7 +52,7 @@ pub view Marker(name: Literal, point: Point, caption: Str) {
       <circle class="halo" r="17"/>
       <circle class="disc" r="11"/>
       <text class="letter" y="4">{name}</text>
-      <text class="caption" class.before={@is_far_right}>{caption}</text>
+      <text class="caption outlined" class.before={@is_far_right}>{caption}</text>
     </g>
   }
 }

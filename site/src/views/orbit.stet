@@ -1,0 +1,30 @@
+// The other forms of a class, which has a root in every tile.
+import ../geometry/geodesic { place }
+import ../geometry/point { Point, root_of }
+import ../geometry/tiling { Tile }
+import ../geometry/viewport { Viewport }
+import ../rules/form { Form }
+import ../text/notation
+
+// Below this height the dots would run together.
+const lowest_dot_pixels = 7.0
+
+pub view Orbit(viewport: Viewport, tiles: [Tile], reduced: Form) {
+  live roots = tiles
+    .map(tile => root_of(reduced).moved_by(tile.matrix))
+    .filter(root => root.y * viewport.scale() >= lowest_dot_pixels)
+
+  <path class="orbit" d={dots(viewport, @roots)}/>
+}
+
+// Returns one path for any number of points. Each is a line of no length, drawn by its round cap.
+pub fn dots(viewport: Viewport, points: [Point]) -> Text {
+  points.filter(point => viewport.shows(point)).map(point => "M{place(viewport, point)}h0").join("")
+}
+
+// The tile under the pointer.
+pub view Offer(viewport: Viewport, tile: Tile, form: Form) {
+  <path class="offered-tile" d={tile.outline(viewport)}/>
+  <path class="offered-root" d={dots(viewport, [root_of(form)])}/>
+  <text id="offer" class="outlined" x="16" y="28">"Click for {notation.triple(form)}"</text>
+}
