@@ -1,3 +1,33 @@
-main { display: grid; gap: 1.1rem; max-width: 92rem; margin-inline: auto; padding: 1.25rem clamp(0.9rem, 2.5vw, 2rem) 3rem }
+main {
+  display: grid;
+  grid-template-columns: minmax(0, 1fr);
+  gap: 1.1rem;
+  max-width: 92rem;
+  margin-inline: auto;
+  padding: 1.1rem clamp(0.9rem, 2.5vw, 2rem) 3rem;
+}
+
+header { display: flex; flex-wrap: wrap; align-items: end; gap: 0.6rem 1.5rem }
+hgroup { width: 23rem }
+header :global([role="tablist"]) { flex: 1 1 18rem }
 h1 { font-size: clamp(1.6rem, 4vw, 2.1rem); font-weight: 500 }
-.workspace { display: grid; grid-template-columns: 22rem minmax(0, 1fr); gap: 1.5rem; align-items: start }
+header :global([role="tab"]) { font-size: 1rem }
+
+.workspace {
+  display: grid;
+  grid-template-columns: 23rem minmax(0, 1fr);
+  gap: 1.5rem;
+  align-items: start;
+  margin: 0;
+  padding: 0;
+}
+
+.stack { --gap: 0.85rem; min-width: 0 }
+
+/* In one column, the picture and its buttons come straight after the fields. */
+@media (max-width: 960px) {
+  .workspace { grid-template-columns: minmax(0, 1fr); gap: 0.85rem }
+  .panel, .stage { display: contents }
+  .workspace :global(.card) { order: 1 }
+  .workspace :global(.chain) { order: 2 }
+}

@@ -1,33 +1,42 @@
-import ./state/study
-import ./views/chain { Chain }
+import widgets/tabs
+
+import ./state/study { Topic }
+import ./views/compare_panel { ComparePanel }
 import ./views/form_fields { FormFields }
-import ./views/plane { Plane }
 import ./views/reduce_panel { ReducePanel }
-import ./views/route { Route }
-import ./views/transport { Transport }
+import ./views/stage { CompareStage, ReduceStage }
 
 view Page() {
   <main>
     <header>
-      <h1>"Reducing a Quadratic Form"</h1>
-      <p class="muted">"Shift and flip a form until its root hops into the golden tile."</p>
+      <hgroup>
+        <h1>"Reducing a Quadratic Form"</h1>
+        <p>"Shift and flip a form until its root hops into the golden tile."</p>
+      </hgroup>
+      <tabs.Tabs
+        id="topics"
+        aria-label="Topics"
+        items={Topic.all}
+        selected={study.topic}
+        on.select={study.open(value)}
+      >
+        view label(topic) { {topic.label} }
+      </tabs.Tabs>
     </header>
-    <div class="workspace">
-      <div class="stack">
+    <tabs.Panel id="topics" class="workspace">
+      <div class="panel stack">
         <FormFields name="f" entry={study.first_entry} on.enter={study.enter_first(value)}/>
-        <ReducePanel/>
+        match study.topic {
+          :reduce => <ReducePanel/>
+          :compare => <ComparePanel/>
+        }
       </div>
-      <div class="stack">
-        <Plane
-          label="The route of f's root through the tiled upper half-plane"
-          reduced={study.first?.end().form}
-          on.pick={study.show_first(value)}
-        >
-          if study.first is some(reduction) { <Route name="f" reduction={reduction}/> }
-        </Plane>
-        <Transport/>
-        if study.first is some(reduction) { <Chain name="f" reduction={reduction}/> }
+      <div class="stage stack">
+        match study.topic {
+          :reduce => <ReduceStage/>
+          :compare => <CompareStage/>
+        }
       </div>
-    </div>
+    </tabs.Panel>
   </main>
 }

@@ -34,9 +34,11 @@ live frame = if @window_width <= 640 {
   Frame { width: 900.0, height: 420.0 }
 }
 
-live roots = (study.first?.steps else []).map(step => root_of(step.form))
+live roots = study.on_stage.flat_map(reduction => reduction.steps).map(step => root_of(step.form))
 live overview = @frame.showing(@roots)
-live is_deep = @roots.any(root => root.y * @overview.scale() < least_clearance_pixels)
+
+live is_deep =
+  study.topic is :reduce and @roots.any(root => root.y * @overview.scale() < least_clearance_pixels)
 
 pub live framing = @chosen else (if @is_deep { Framing.close_up } else { Framing.whole })
 

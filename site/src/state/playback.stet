@@ -11,7 +11,7 @@ var position = 0.0
 var goal = 0
 pub var is_playing = false
 
-pub live last = study.first?.move_count() else 0
+pub live last = study.on_stage.map(reduction => reduction.move_count()).max() else 0
 
 // The step that the root last stood on, which is the one that the figures describe.
 pub live step = whole(if F64(@goal) < @position { @position.ceil() } else { @position.floor() })

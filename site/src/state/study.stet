@@ -1,17 +1,40 @@
-// The form that is being studied.
+// The forms that are being studied, and what is being asked about them.
 import ../rules/form { Form }
 import ../rules/matrix { Matrix }
-import ../rules/reduction { reduce }
+import ../rules/reduction { Reduction, reduce }
 import ../text/entry { Entry }
 import ./camera
 import ./playback
 
+pub table Topic | label: Str {
+  reduce        | "Reduce"
+  compare       | "Compare"
+}
+
 pub const opening_form = Form { a: 24, b: -67, c: 47 }
+pub const opening_rival = Form { a: 9, b: 25, c: 18 }
 
+pub var topic = Topic.reduce
 pub var first_entry = Entry.showing(opening_form)
+pub var second_entry = Entry.showing(opening_rival)
 
-// This is none while the entry is wrong, so that no result is ever shown for an earlier form.
+// Each is none while its entry is wrong, so that no result is ever shown for an earlier form.
 pub live first = @first_entry.read().value().map(form => reduce(form))
+pub live second = @second_entry.read().value().map(form => reduce(form))
+
+pub live first_reduced = @first?.end().form
+
+// The reductions whose roots are hopping in the picture.
+pub live on_stage: List<Reduction> = match @topic {
+  :reduce => [@first].filter_map(it => it)
+  :compare => [@first, @second].filter_map(it => it)
+}
+
+pub fn open(next: Topic) {
+  if next == @topic { return }
+  start_over()
+  @topic = next
+}
 
 pub fn enter_first(entry: Entry) {
   start_over()
@@ -19,6 +42,13 @@ pub fn enter_first(entry: Entry) {
 }
 
 pub fn show_first(form: Form) { enter_first(Entry.showing(form)) }
+
+pub fn enter_second(entry: Entry) {
+  start_over()
+  @second_entry = entry
+}
+
+pub fn show_second(form: Form) { enter_second(Entry.showing(form)) }
 
 // Replaces f by a random form of the same class.
 pub fn scramble() {

@@ -2,6 +2,7 @@ import icons { Icon }
 
 import ../state/camera
 import ../state/playback
+import ../state/study
 
 // The buttons that step through a reduction.
 pub view Transport() {
@@ -29,7 +30,7 @@ pub view Transport() {
         "Whole route"
       </button>
       <button aria-pressed={camera.framing is :close_up} on.click={camera.choose(:close_up)}>
-        "Follow the root"
+        if study.topic is :compare { "Follow f" } else { "Follow the root" }
       </button>
     </div>
   </div>

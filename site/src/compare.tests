@@ -1,0 +1,56 @@
+import test_tabs { css, wait }
+
+import ./reading { enter, is_marked_at, open, text_of }
+
+with test_tabs
+
+test "equivalent forms get a matrix, and their roots meet" {
+  tab = open()
+  tab.click("Compare")
+  enter(tab, "f", 2, 5, 6)
+  enter(tab, "g", 4, 3, 2)
+  expect text_of(tab, "#verdict") == "Equivalent"
+
+  // By hand, 2(2x + y)² − 5(2x + y)x + 6x² = 4x² + 3xy + 2y².
+  expect text_of(tab, "#substitution") == "f(2x + y, −x)"
+  expect text_of(tab, "#matrix .matrix span") == "2 1 −1 0"
+  expect text_of(tab, ".chain.form-g .triple") == "(4, 3, 2) (2, −3, 4) (2, 1, 3)"
+  tab.click("Play")
+  wait(5s)
+  expect text_of(tab, "#progress") == "Step 2 of 2"
+  expect is_marked_at(tab, "f", -0.25, 1.199) and is_marked_at(tab, "g", -0.25, 1.199)
+
+  // The second form took more steps than the first has.
+  tab.click("Reduce")
+  expect text_of(tab, "#progress") == "Step 0 of 1"
+}
+
+test "mirror images are equivalent only on the boundary" {
+  tab = open()
+  tab.click("Compare")
+  tab.click("Mirror images")
+  expect text_of(tab, "#verdict") == "Not equivalent" and tab.count(css("#matrix")) == 0
+  expect text_of(tab, ".outcome span") == "(2, 1, 3) (2, −1, 3)"
+  expect text_of(tab, "#reason").contains("determinant −1")
+  tab.click("Opposite walls")
+  expect text_of(tab, "#verdict") == "Equivalent"
+}
+
+test "another class is told apart from another discriminant" {
+  tab = open()
+  tab.click("Compare")
+  tab.click("Two classes of −20")
+  expect text_of(tab, ".outcome > *") == "(1, 0, 5) D = −20 (2, 2, 3) D = −20"
+  expect text_of(tab, "#reason").starts_with("The discriminants match")
+  enter(tab, "g", 1, 0, 6)
+  expect text_of(tab, ".outcome small") == "D = −20 D = −24"
+  expect text_of(tab, "#reason").starts_with("The discriminants differ")
+}
+
+test "there is no verdict while either form is half typed" {
+  tab = open()
+  tab.click("Compare")
+  expect text_of(tab, "#verdict") == "Equivalent"
+  tab.type(each("b of f", "b of g"), "-")
+  expect tab.count(css("#verdict")) == 0 and tab.count(css(".chain")) == 1
+}

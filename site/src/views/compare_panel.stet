@@ -1,0 +1,83 @@
+import ../rules/equivalence { Verdict, compare }
+import ../rules/form { Form }
+import ../rules/reduction { Reduction }
+import ../state/study
+import ../text/notation
+import ./form_fields { FormFields }
+import ./matrix_box { MatrixBox }
+
+data Example { key label: Text, f: Form, g: Form }
+
+const examples: List<Example> = [
+  Example { label: "Same class", f: study.opening_form, g: study.opening_rival },
+  Example { label: "Mirror images", f: Form { a: 4, b: 11, c: 9 }, g: Form { a: 4, b: -11, c: 9 } },
+  Example { label: "Opposite walls", f: Form { a: 2, b: -2, c: 3 }, g: Form { a: 2, b: 2, c: 3 } },
+  Example {
+    label: "Two classes of −20",
+    f: Form { a: 9, b: 14, c: 6 },
+    g: Form { a: 7, b: -22, c: 18 },
+  },
+]
+
+pub view ComparePanel() {
+  fn show(example: Example) {
+    study.show_first(example.f)
+    study.show_second(example.g)
+  }
+
+  <FormFields name="g" entry={study.second_entry} on.enter={study.enter_second(value)}/>
+  <div class="examples" role="group" aria-label="Examples">
+    for example in examples {
+      <button class="small" on.click={show(example)}>{example.label}</button>
+    }
+  </div>
+  if (study.first, study.second) is (some(first), some(second)) {
+    <Comparison first={first} second={second}/>
+  }
+}
+
+view Comparison(first: Reduction, second: Reduction) {
+  live verdict = compare(first.start, second.start)
+
+  <section class="card stack" aria-label="Comparison">
+    <h2 id="verdict" aria-live="polite">
+      if @verdict is :equivalent(_) { "Equivalent" } else { "Not equivalent" }
+    </h2>
+    <dl class="facts">
+      <Outcome name="f" reduced={first.end().form}/>
+      <Outcome name="g" reduced={second.end().form}/>
+      if @verdict is :equivalent(matrix) {
+        <dt>"From f to g"</dt>
+        <dd id="matrix">
+          <MatrixBox matrix={matrix}/>
+          <small class="muted">"det = {matrix.determinant()}"</small>
+        </dd>
+        <dt>"g equals"</dt>
+        <dd id="substitution">{notation.substitution(matrix)}</dd>
+      }
+    </dl>
+    <p id="reason" class="remark" class.golden={@verdict is :equivalent(_)}>{reason(@verdict)}</p>
+  </section>
+}
+
+view Outcome(name: Str, reduced: Form) {
+  <dt>"{name} reduces to"</dt>
+  <dd class="outcome">
+    <span>{notation.triple(reduced)}</span>
+    <small class="muted">"D = {notation.integer(reduced.discriminant())}"</small>
+  </dd>
+}
+
+fn reason(verdict: Verdict) -> Text {
+  match verdict {
+    :equivalent(_) =>
+      "The reduced forms match. The matrix reduces f, and then undoes the reduction of g."
+    :mirror_images =>
+      "The reduced forms differ only in the sign of b. So f and g take the same values, but any "
+        + "integer matrix that turns one into the other has determinant −1."
+    :other_class =>
+      "The discriminants match, but the reduced forms don't, and a class has only one reduced form."
+    :other_discriminant =>
+      "The discriminants differ, and no matrix of determinant 1 changes a discriminant."
+  }
+}

@@ -1,0 +1,32 @@
+// The picture and what goes under it, for each of the page's topics.
+import ../state/study
+import ./chain { Chain }
+import ./plane { Plane }
+import ./route { Route }
+import ./transport { Transport }
+
+pub view ReduceStage() {
+  <Plane
+    label="The route of f's root through the tiled upper half-plane"
+    reduced={study.first_reduced}
+    on.pick={study.show_first(value)}
+  >
+    if study.first is some(reduction) { <Route name="f" reduction={reduction}/> }
+  </Plane>
+  <Transport/>
+  if study.first is some(reduction) { <Chain name="f" reduction={reduction}/> }
+}
+
+pub view CompareStage() {
+  <Plane
+    label="The routes of both roots through the tiled upper half-plane"
+    reduced={study.first_reduced}
+    on.pick={study.show_second(value)}
+  >
+    if study.first is some(reduction) { <Route name="f" reduction={reduction}/> }
+    if study.second is some(reduction) { <Route name="g" reduction={reduction}/> }
+  </Plane>
+  <Transport/>
+  if study.first is some(reduction) { <Chain name="f" reduction={reduction}/> }
+  if study.second is some(reduction) { <Chain name="g" reduction={reduction}/> }
+}
