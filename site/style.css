@@ -13,6 +13,7 @@
   --gold: #f3c35b;
   --first: #ff8a70;
   --second: #6fe3e1;
+  --ink: var(--chalk);
 }
 
 html, body { background: var(--paper) }

@@ -1,10 +1,11 @@
 import widgets/tabs
 
 import ./state/study { Topic }
+import ./views/census_panel { CensusPanel }
 import ./views/compare_panel { ComparePanel }
 import ./views/form_fields { FormFields }
 import ./views/reduce_panel { ReducePanel }
-import ./views/stage { CompareStage, ReduceStage }
+import ./views/stage { CensusStage, CompareStage, ReduceStage }
 
 view Page() {
   <main>
@@ -29,12 +30,14 @@ view Page() {
         match study.topic {
           :reduce => <ReducePanel/>
           :compare => <ComparePanel/>
+          :census => <CensusPanel/>
         }
       </div>
       <div class="stage stack">
         match study.topic {
           :reduce => <ReduceStage/>
           :compare => <CompareStage/>
+          :census => <CensusStage/>
         }
       </div>
     </tabs.Panel>

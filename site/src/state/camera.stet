@@ -1,9 +1,10 @@
 // Where the picture is looking.
 import ../geometry/point { Point, root_of }
 import ../geometry/viewport { Frame, Viewport }
+import ./census
 import ./motion
 import ./playback
-import ./study
+import ./study { Topic }
 
 pub type Framing = whole | close_up | by_hand(Point)
 
@@ -27,14 +28,8 @@ task watch_window {
   }
 }
 
-// A phone gets a picture of fewer units, so that its labels stay large enough to read.
-live frame = if @window_width <= 640 {
-  Frame { width: 420.0, height: 300.0 }
-} else {
-  Frame { width: 900.0, height: 420.0 }
-}
-
-live roots = study.on_stage.flat_map(reduction => reduction.steps).map(step => root_of(step.form))
+live frame = frame_for(@window_width <= 640, study.topic)
+live roots = if study.topic is :census { listed_roots() } else { roots_on_routes() }
 live overview = @frame.showing(@roots)
 
 live is_deep =
@@ -51,6 +46,26 @@ live wanted = match (@framing, study.first) {
 pub live viewport = Viewport {
   frame: @frame,
   eye: if @glided < 1.0 { @departure.toward(@wanted, motion.eased(@glided)) } else { @wanted },
+}
+
+// A phone gets a picture of fewer units, so that its labels stay large enough to read.
+table frame_for(is_phone: Bool, topic: Topic) -> Frame {
+  false | :census => Frame { width: 420.0, height: 580.0 }
+  false | _       => Frame { width: 900.0, height: 420.0 }
+  true  | :census => Frame { width: 420.0, height: 420.0 }
+  true  | _       => Frame { width: 420.0, height: 280.0 }
+}
+
+fn roots_on_routes() -> List<Point> {
+  study.on_stage.flat_map(reduction => reduction.steps).map(step => root_of(step.form))
+}
+
+// In a long list a few roots are far above the rest, and showing those would hide all the others.
+fn listed_roots() -> List<Point> {
+  (is_short, picked) = (census.forms.size <= 10, census.picked)
+  census.forms
+    .filter(form => is_short or root_of(form).y <= 3.0 or picked == form)
+    .map(form => root_of(form))
 }
 
 fn above(root: Point) -> Point { Point { x: root.x, y: close_up_height * root.y } }

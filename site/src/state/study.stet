@@ -4,11 +4,13 @@ import ../rules/matrix { Matrix }
 import ../rules/reduction { Reduction, reduce }
 import ../text/entry { Entry }
 import ./camera
+import ./census
 import ./playback
 
 pub table Topic | label: Str {
   reduce        | "Reduce"
   compare       | "Compare"
+  census        | "All reduced forms"
 }
 
 pub const opening_form = Form { a: 24, b: -67, c: 47 }
@@ -28,6 +30,7 @@ pub live first_reduced = @first?.end().form
 pub live on_stage: List<Reduction> = match @topic {
   :reduce => [@first].filter_map(it => it)
   :compare => [@first, @second].filter_map(it => it)
+  :census => []
 }
 
 pub fn open(next: Topic) {
@@ -38,6 +41,7 @@ pub fn open(next: Topic) {
 
 pub fn enter_first(entry: Entry) {
   start_over()
+  census.enter(none)
   @first_entry = entry
 }
 

@@ -1,4 +1,5 @@
 // Reads what someone has typed, or says what's wrong with it.
+import ../rules/classes { Listable, max_listed }
 import ../rules/form { Form, max_coefficient }
 import ./notation
 
@@ -32,6 +33,21 @@ fn objection(a: Int, b: Int, c: Int) -> Text {
 
   "Here b² − 4ac > 0, so the form is indefinite and its roots are real. "
     + "It's positive definite when |b| ≤ {(4 * a * c - 1).isqrt()}."
+}
+
+pub fn read_discriminant(text: Str) -> Reading<Listable> {
+  number = whole_number(text) else return :invalid("Enter a whole number for D.")
+  if number >= 0 {
+    return :invalid("A positive definite form has a negative discriminant.")
+  }
+
+  discriminant = Listable.of(number)
+    else return :invalid("This page lists the forms only down to D = −{max_listed.with_commas()}.")
+  if discriminant.floor_mod(4) > 1 {
+    return :invalid("No form has this discriminant, since b² − 4ac is always 0 or 1 modulo 4.")
+  }
+
+  :valid(discriminant)
 }
 
 // This takes the minus sign that the page itself prints, too. A number that no Int can hold is read

@@ -1,5 +1,8 @@
 // The picture and what goes under it, for each of the page's topics.
+import ../state/census
 import ../state/study
+import ./census_roots { CensusRoots }
+import ./census_table { CensusTable }
 import ./chain { Chain }
 import ./plane { Plane }
 import ./route { Route }
@@ -29,4 +32,11 @@ pub view CompareStage() {
   <Transport/>
   if study.first is some(reduction) { <Chain name="f" reduction={reduction}/> }
   if study.second is some(reduction) { <Chain name="g" reduction={reduction}/> }
+}
+
+pub view CensusStage() {
+  <div class="census">
+    <Plane label="The roots of the reduced forms, in the fundamental domain"><CensusRoots/></Plane>
+    if census.discriminant is some(discriminant) { <CensusTable key={discriminant}/> }
+  </div>
 }

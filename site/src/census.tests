@@ -1,0 +1,85 @@
+import test_tabs { BrowserTab, css, wait }
+
+import ./reading { enter, open, text_of, tick_at, translation }
+
+with test_tabs
+
+fn open_list() -> BrowserTab {
+  tab = open()
+  tab.click("All reduced forms")
+  tab
+}
+
+test "the list is that of f's discriminant, with f's class marked" {
+  tab = open_list()
+  expect text_of(tab, "#count, #class-number") == "3 reduced forms h(−23) = 3"
+  expect text_of(tab, ".coefficient, .badge") == "1 1 6 principal boundary 2 −1 3 2 1 3 class of f"
+}
+
+test "a form that isn't primitive is listed and drawn, but not counted in h" {
+  tab = open_list()
+  tab.click("−36")
+  wait(2s)
+  expect text_of(tab, "#count, #class-number") == "3 reduced forms h(−36) = 2"
+  expect text_of(tab, ".coefficient, .badge")
+    == "1 0 9 principal 2 2 5 boundary 3 0 3 boundary factor 3"
+  expect tab.count(css(".marker, #higher")) == 0
+
+  // The roots are 3i, (−1 + 3i) / 2 and i.
+  (zero, axis) = (tick_at(tab, "0"), translation(tab, ".axis").1)
+  unit = tick_at(tab, "1") - zero
+  dots = [(0.0, 3.0), (-0.5, 1.5), (0.0, 1.0)].map(
+    ((x, y)) => "M{(zero + x * unit).to_fixed(1)} {(axis - y * unit).to_fixed(1)}h0"
+  )
+  expect tab.attribute(css("#roots"), "d") == dots.join("")
+}
+
+test "a new f takes the list back from a typed discriminant" {
+  tab = open_list()
+  tab.type("Discriminant", "-47")
+  expect text_of(tab, "#class-number") == "h(−47) = 5"
+  enter(tab, "f", 1, 1, 41)
+  expect text_of(tab, "#count, #class-number") == "1 reduced form h(−163) = 1"
+}
+
+test "a discriminant that can't be listed says why" {
+  tab = open_list()
+  for (typed, reason) in [
+    ("-", "whole number"), ("0", "negative"), ("-5", "0 or 1 modulo 4"), ("-6", "0 or 1 modulo 4"),
+    ("-10000003", "−10,000,000"),
+  ] {
+    tab.type("Discriminant", typed)
+    expect tab.has_text(css(".alert"), reason) and tab.count(css("#count, .coefficient")) == 0
+  }
+}
+
+test "the largest list comes in pages, and Show goes to a root that's out of view" {
+  tab = open_list()
+  tab.type("Discriminant", "-10000000")
+  wait(2s)
+
+  // This is the order of conductor 500 in the field of discriminant −40, so h is 2 × 500.
+  expect text_of(tab, "#class-number") == "h(−10000000) = 1000"
+  expect tab.count(css(".coefficient")) == 30 and tab.count(css("#higher")) == 1
+  tab.click("Show (1, 0, 2500000)")
+  wait(3s)
+  expect text_of(tab, ".caption") == "(1, 0, 2500000)" and tab.count(css("#higher")) == 0
+}
+
+test "a listed form can be compared with f, or take its place" {
+  tab = open_list()
+  tab.click("Show (2, −1, 3)")
+  tab.click("Compare with f")
+  expect text_of(tab, "#verdict, .outcome span") == "Not equivalent (2, 1, 3) (2, −1, 3)"
+  tab.click("All reduced forms")
+  tab.click("Use as f")
+  expect text_of(tab, "#polynomial") == "2x² − xy + 3y²"
+}
+
+test "a form that was shown is forgotten with its discriminant" {
+  tab = open_list()
+  tab.click("Show (1, 1, 6)")
+  expect tab.is_visible("Use as f")
+  tab.click("−163")
+  expect not tab.is_visible("Use as f")
+}

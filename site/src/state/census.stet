@@ -1,0 +1,35 @@
+// The list of a discriminant's reduced forms.
+import ../rules/classes { reduced_forms }
+import ../rules/form { Form }
+import ../text/entry { read_discriminant }
+import ./camera
+import ./study
+
+// The discriminant is f's until someone types another.
+var typed: Text? = none
+pub var picked: Form? = none
+
+pub live own_discriminant = study.first?.start.discriminant()
+pub live text = @typed else @own_discriminant.map(discriminant => "{discriminant}") else ""
+pub live reading = read_discriminant(@text)
+pub live discriminant = @reading.value()
+pub live forms = @discriminant.map(listed => reduced_forms(listed)) else []
+
+// The reduced form of f, if it's one of those listed.
+pub live own_form: Form? = if study.first_reduced is some(form) and @forms.has(form) {
+  form
+} else {
+  none
+}
+
+// With none, the list goes back to f's discriminant.
+pub fn enter(next: Text?) {
+  camera.choose(none)
+  (@typed, @picked) = (next, none)
+}
+
+// Picking the same form again lets it go.
+pub fn pick(form: Form) {
+  camera.choose(none)
+  @picked = if @picked == form { none } else { form }
+}

@@ -1,0 +1,50 @@
+import ../rules/classes { class_number }
+import ../state/census
+import ../state/study
+import ../text/notation
+
+const examples = [-3, -36, -163, -479, -999_479]
+
+pub view CensusPanel() {
+  <label class="discriminant math">
+    <span><i>"D"</i>" = "<i>"b"</i>"² − 4"<i>"ac"</i>" ="</span>
+    <input
+      aria-label="Discriminant"
+      autocomplete="off"
+      value={census.text}
+      on.input={census.enter(value)}
+    />
+  </label>
+  if census.reading is :invalid(problem) { <p class="alert warning" role="alert">{problem}</p> }
+  <div class="examples" role="group" aria-label="Examples">
+    <button class="small" disabled={study.first is none} on.click={census.enter(none)}>
+      "Same as f"
+    </button>
+    for example in examples {
+      <button class="small" on.click={census.enter("{example}")}>
+        {notation.integer(example)}
+      </button>
+    }
+  </div>
+  if census.discriminant is some(discriminant) { <Summary discriminant={discriminant}/> }
+}
+
+view Summary(discriminant: Int) {
+  <section class="card stack" aria-label="Summary">
+    <h2 id="count" aria-live="polite">{census.forms.size.with_noun("reduced form")}</h2>
+    <dl class="facts">
+      <dt>"Class number"</dt>
+      <dd id="class-number">
+        "h({notation.integer(discriminant)}) = {class_number(census.forms)}"
+      </dd>
+      if census.own_form is some(form) {
+        <dt>"f reduces to"</dt>
+        <dd>{notation.triple(form)}</dd>
+      }
+    </dl>
+    <p class="remark">
+      "Each positive definite form of this discriminant is equivalent to exactly one in the list. "
+      "The class number counts the primitive ones, whose a, b and c share no factor."
+    </p>
+  </section>
+}

@@ -1,0 +1,2 @@
+path { stroke: var(--chalk); stroke-linecap: round }
+.rims { stroke: var(--night) }

@@ -1,0 +1,86 @@
+import fields
+import extra/data_table { Query }
+
+import ../rules/classes { common_factor }
+import ../rules/form { Form }
+import ../state/census
+import ../state/study
+import ../text/notation
+
+const page_size = 10
+
+data Line { a: Int, b: Int, c: Int }
+Line is fields.Fields
+
+pub view CensusTable() {
+  var query = Query { page_size }
+  live lines = census.forms.map(form => Line { a: form.a, b: form.b, c: form.c })
+  live columns = [
+    data_table.column("a", "a"),
+    data_table.column("b", "b"),
+    data_table.column("c", "c"),
+    data_table.column("notes", "Notes", cell_class: "wrap", has_data: false),
+    data_table.actions_column("Show", width: 76),
+  ]
+  live table = data_table.table(
+    @lines,
+    line => "{line.a} {line.b}",
+    @columns,
+    @query,
+    on.query: @query = value,
+  )
+
+  <div class="card stack">
+    <data_table.Table table={@table} label="Reduced forms" cards={false}>
+      view cell(line, field) {
+        <Cell form={Form { a: line.a, b: line.b, c: line.c }} field={field}/>
+      }
+    </data_table.Table>
+    if @lines.size > page_size { <data_table.Footer table={@table}/> }
+    if census.picked is some(form) { <Picked form={form}/> }
+  </div>
+}
+
+view Cell(form: Form, field: Str) {
+  match field {
+    "a" => <span class="coefficient math">{notation.integer(form.a)}</span>
+    "b" => <span class="coefficient math">{notation.integer(form.b)}</span>
+    "c" => <span class="coefficient math">{notation.integer(form.c)}</span>
+    "notes" => <Notes form={form}/>
+    else => <button
+      class="small"
+      aria-label="Show {notation.triple(form)}"
+      aria-pressed={census.picked == form}
+      on.click={census.pick(form)}
+    >
+      "Show"
+    </button>
+  }
+}
+
+view Notes(form: Form) {
+  <span class="notes">
+    if census.own_form == form { <span class="badge own">"class of f"</span> }
+    if form.a == 1 { <span class="badge">"principal"</span> }
+    if form.b == form.a or form.a == form.c { <span class="badge">"boundary"</span> }
+    if common_factor(form) > 1 { <span class="badge">"factor {common_factor(form)}"</span> }
+  </span>
+}
+
+view Picked(form: Form) {
+  fn use_as_first() {
+    study.show_first(form)
+    study.open(:reduce)
+  }
+
+  fn compare_with_first() {
+    study.show_second(form)
+    study.open(:compare)
+  }
+
+  <div class="row remark">
+    <span class="picked math">{notation.triple(form)}</span>
+    <button class="small end" on.click={use_as_first()}>"Use as f"</button>
+    <button class="small" on.click={compare_with_first()}>"Compare with f"</button>
+  </div>
+}
