@@ -2,11 +2,12 @@
 import ../rules/classes { reduced_forms }
 import ../rules/form { Form }
 import ../text/entry { read_discriminant }
+import ./address
 import ./camera
 import ./study
 
 // The discriminant is f's until someone types another.
-var typed: Text? = none
+pub var typed = address.discriminant()
 pub var picked: Form? = none
 
 pub live own_discriminant = study.first?.start.discriminant()

@@ -3,6 +3,7 @@ import ../rules/form { Form }
 import ../rules/matrix { Matrix }
 import ../rules/reduction { Reduction, reduce }
 import ../text/entry { Entry }
+import ./address
 import ./camera
 import ./census
 import ./playback
@@ -16,9 +17,9 @@ pub table Topic | label: Str {
 pub const opening_form = Form { a: 24, b: -67, c: 47 }
 pub const opening_rival = Form { a: 9, b: 25, c: 18 }
 
-pub var topic = Topic.reduce
-pub var first_entry = Entry.showing(opening_form)
-pub var second_entry = Entry.showing(opening_rival)
+pub var topic = address.topic() else Topic.reduce
+pub var first_entry = address.entry("f") else Entry.showing(opening_form)
+pub var second_entry = address.entry("g") else Entry.showing(opening_rival)
 
 // Each is none while its entry is wrong, so that no result is ever shown for an earlier form.
 pub live first = @first_entry.read().value().map(form => reduce(form))

@@ -1,0 +1,28 @@
+import test_tabs { css, wait }
+
+import ./reading { enter, open, text_of }
+
+with test_tabs
+
+test "a link brings back the topic, both forms and the discriminant" {
+  tab = open()
+  tab.click("Compare")
+  enter(tab, "f", 1, 0, 5)
+  enter(tab, "g", 2, -2, 3)
+  tab.click("All reduced forms")
+  tab.click("−163")
+  wait(2s)
+
+  other = open(tab.address())
+  expect text_of(other, "#class-number") == "h(−163) = 1"
+  other.click("Compare")
+  expect text_of(other, ".chain li:first-child .triple") == "(1, 0, 5) (2, −2, 3)"
+}
+
+test "a link to a form that isn't positive definite says so" {
+  expect open("/?f=1_5_1").has_text(css(".alert"), "indefinite")
+}
+
+test "a garbled link opens the usual page" {
+  expect text_of(open("/?topic=none&f=7"), "#polynomial") == "24x² − 67xy + 47y²"
+}

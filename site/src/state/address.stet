@@ -1,0 +1,30 @@
+// Keeps what is being studied in the page's address, so that a reload or a link brings it back.
+import router
+
+import ../text/entry { Entry }
+import ./census
+import ./study { Topic }
+
+// A link's numbers go into the fields as they are, where they're checked as if they'd been typed.
+pub fn entry(name: Str) -> Entry? {
+  text = try router.query(name)
+  [a, b, c] = text.split('_').list() else return none
+  Entry { a, b, c }
+}
+
+pub fn topic() -> Topic? { Topic.from_name(try router.query("topic")) }
+
+pub fn discriminant() -> Text? { router.query("d") }
+
+task keep_up {
+  restart on study.topic, study.first_entry, study.second_entry, census.typed
+
+  (name, f, g) = (study.topic.name, joined(study.first_entry), joined(study.second_entry))
+  if census.typed is some(d) {
+    router.replace("?topic={name}&f={f}&g={g}&d={d}")
+  } else {
+    router.replace("?topic={name}&f={f}&g={g}")
+  }
+}
+
+fn joined(typed: Entry) -> Text { "{typed.a}_{typed.b}_{typed.c}" }
