@@ -1,15 +1,42 @@
+import site
+import widgets/shortcuts
 import widgets/tabs
 
+import ./state/playback
 import ./state/study { Topic }
 import ./views/census_panel { CensusPanel }
 import ./views/compare_panel { ComparePanel }
 import ./views/form_fields { FormFields }
+import ./views/guide { Guide }
 import ./views/reduce_panel { ReducePanel }
 import ./views/stage { CensusStage, CompareStage, ReduceStage }
 
+// The built page works from any folder.
+const config = site.Config { base: "./" }
+
+type Shortcut = back | next | play
+
+const commands: List<shortcuts.Command<Shortcut>> = [
+  shortcuts.Command { id: Shortcut.back, label: "Back", keys: "left" },
+  shortcuts.Command { id: Shortcut.next, label: "Next", keys: "right" },
+  shortcuts.Command { id: Shortcut.play, label: "Play or pause", keys: "p" },
+]
+
 view Page() {
-  <main>
-    <header>
+  var listener = shortcuts.Listener()
+
+  fn press(event: KeyEvent) {
+    shortcut = @listener.press(event, commands) else return
+    match shortcut {
+      :back => playback.hop_by(-1)
+      :next => playback.hop_by(1)
+      :play => playback.play_or_pause()
+    }
+  }
+
+  <main on.keydown={press(event)}>
+    // The tabs have their own use for the arrow keys.
+    <header on.keydown={if event.key.starts_with("Arrow") { event.stop_propagation() }}>
       <hgroup>
         <h1>"Reducing a Quadratic Form"</h1>
         <p>"Shift and flip a form until its root hops into the golden tile."</p>
@@ -41,5 +68,6 @@ view Page() {
         }
       </div>
     </tabs.Panel>
+    <Guide/>
   </main>
 }

@@ -113,3 +113,39 @@ test "scrambling changes the form and keeps its class" {
     expect tab.count(css(".hop")) >= 3 and tab.texts(css(".chain .triple")).last() == "(2, −1, 3)"
   }
 }
+
+test "the keys step and play, except in a field or on the tabs" {
+  tab = open()
+  for key in ["right", "right", "left"] { tab.press(key) }
+  wait(3s)
+  expect text_of(tab, "#progress") == "Step 1 of 5"
+  tab.press("p")
+  wait(8s)
+  tab.press_in("a of f", "left")
+  wait(3s)
+  expect text_of(tab, "#progress") == "Step 5 of 5"
+  tab.press_in("Reduce", "right")
+  wait(3s)
+  expect text_of(tab, "#verdict, #progress") == "Equivalent Step 0 of 5"
+}
+
+test "Enter in a field plays the reduction" {
+  tab = open()
+  tab.press_in("c of f", "enter")
+  wait(8s)
+  expect text_of(tab, "#progress") == "Step 5 of 5"
+}
+
+test "every topic fits a phone, even with the longest numbers" {
+  tab = open("/?f=1000000000_-1999999999_1000000000&g=999999999_7_1000000000&d=-999479")
+  tab.resize(360, 740)
+  for topic in ["Reduce", "Compare", "All reduced forms"] {
+    tab.click(topic)
+    expect not tab.overflows_horizontally(css("html"))
+  }
+}
+
+test "random use breaks nothing" {
+  set_time_limit(120s)
+  open().run_random_steps(100)
+}

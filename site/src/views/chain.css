@@ -5,6 +5,7 @@ li:not(:last-child)::after { content: "→" / ""; padding-inline: 0.35rem; color
 
 button {
   display: grid;
+  flex: 0 1 auto;
   justify-items: center;
   justify-content: center;
   gap: 0.15rem;

@@ -1,8 +1,13 @@
+import ../state/playback
 import ../text/entry { Entry }
 
 // The three coefficients, set in the polynomial that they belong to.
 pub view FormFields(name: Literal, entry: Entry, on.enter: Entry) {
-  <fieldset class="form-{name}" aria-label="The form {name}">
+  <fieldset
+    class="form-{name}"
+    aria-label="The form {name}"
+    on.keydown.enter={playback.play_or_pause()}
+  >
     <div class="polynomial math">
       <i class="name">{name}</i>
       <Coefficient

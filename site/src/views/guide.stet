@@ -1,0 +1,38 @@
+// Books differ in their conventions, so the page states its own.
+pub view Guide() {
+  <footer>
+    <div>
+      <h2>"The picture"</h2>
+      <p>
+        "The form (a, b, c) is drawn at its root τ = (−b + √D) / 2a, where D = b² − 4ac. Each tile "
+        "is a copy of the golden one, the fundamental domain, under SL₂(ℤ). The six shades are the "
+        "cosets of Γ(2), and the faint dots are the roots of forms equivalent to f."
+      </p>
+    </div>
+    <div>
+      <h2>"The moves"</h2>
+      <p>
+        "The shift Tᵏ replaces x by x + ky, and sends τ to τ − k. The flip S replaces (x, y) by "
+        "(−y, x), and sends τ to −1/τ. Each multiplies the matrix on the right. If that has rows "
+        "(p, q) and (r, s), the current form is f(px + qy, rx + sy)."
+      </p>
+    </div>
+    <div>
+      <h2>"The boundary"</h2>
+      <p>
+        "A form is reduced when |b| ≤ a ≤ c, with b ≥ 0 if |b| = a or a = c. So the golden tile "
+        "keeps its solid edge, and leaves out the dashed one. Equivalence here is proper, by a "
+        "matrix of determinant 1."
+      </p>
+    </div>
+    <div>
+      <h2>"Getting around"</h2>
+      <p>
+        "In Reduce, click a tile to start from there. In Compare, a click places g. Drag the "
+        "picture sideways, and pinch or Ctrl-scroll to zoom. "
+        <kbd>"←"</kbd>" and "<kbd>"→"</kbd>" step, and "<kbd>"P"</kbd>" plays. "
+        "To share your forms, copy the page's address."
+      </p>
+    </div>
+  </footer>
+}
