@@ -5,7 +5,7 @@
 :root {
   --font-math: "STIX Two Text", "Iowan Old Style", Cambria, "Times New Roman", serif;
   --font-heading: var(--font-math);
-  --paper: light-dark(#faf6ee, #14141c);
+  --paper: light-dark(#faf6ee, #100e0b);
 
   /* The picture is a night sky in both themes, so these never change. */
   --night: #11132e;

@@ -1,4 +1,4 @@
-import test_tabs { css, wait }
+import test_tabs { BrowserTab, css, wait }
 
 import ./reading { enter, is_marked_at, open, text_of, tick_at, translation }
 
@@ -64,4 +64,23 @@ test "a click on a tile starts from the form that it offered, and the axis offer
   tab.pointer_down()
   tab.pointer_up()
   expect text_of(tab, ".chain .triple") == "(2, 5, 6) (2, 1, 3)"
+}
+
+test "the picture says so when its tiles are all too thin to draw" {
+  tab = open()
+  expect not tab.is_visible("Here the tiles are too thin to draw.")
+  tab.visit("/?f=1_0_1000000000")
+  expect tab.is_visible("Here the tiles are too thin to draw.")
+}
+
+test "the tile that is lit is the root's, and the solid edge is the left one" {
+  tab = open()
+  tab.click(css(".chain li:nth-child(5) button"))
+  expect path_starts_at(tab, ".occupied", "1/2") and path_starts_at(tab, ".domain", "−1/2")
+  wall = "L{tick_at(tab, "−1/2").to_fixed(1)} "
+  expect tab.attribute(css(".included"), "d")?.contains(wall) == true
+}
+
+fn path_starts_at(tab: BrowserTab, selector: Str, tick: Str) -> Bool {
+  tab.attribute(css(selector), "d")?.starts_with("M{tick_at(tab, tick).to_fixed(1)} ") == true
 }

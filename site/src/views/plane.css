@@ -6,3 +6,5 @@ svg.offering { cursor: pointer }
 
 /* The buttons sit in this box's bottom corner, which keeps them clear of the axis. */
 .zoom { position: absolute; inset: 3.25rem 0 auto }
+.zoom :global(button) { border: 1px solid #3d4280; background: var(--night); color: var(--chalk) }
+.zoom :global(button:hover) { border-color: var(--chalk) }

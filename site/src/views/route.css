@@ -8,12 +8,10 @@
 .disc { fill: var(--ink); stroke: var(--night); stroke-width: 2 }
 .letter { fill: var(--night); font-size: 15px; font-style: italic; text-anchor: middle }
 
-.caption { translate: var(--across, 16px) var(--down, -13px); fill: color-mix(in srgb, var(--ink) 40%, white) }
-.caption.before { --across: -16px; text-anchor: end }
+.caption { fill: color-mix(in srgb, var(--ink) 40%, white) }
 
-/* When the two roots meet, f shows as a ring round g, and their captions stay apart. */
+/* When the two roots meet, f shows as a ring round g. */
 .form-f .disc { r: 13px }
 .form-g .disc { r: 9.5px; stroke-width: 1 }
 .form-g .halo { opacity: 0.12 }
 .form-g .letter { translate: 0 -2px }
-.form-g .caption { --down: 26px }

@@ -6,6 +6,9 @@ import ../state/camera
 import ../state/playback
 import ../text/notation
 
+// This is about the width of a digit in a caption.
+const character_width = 9.0
+
 // The hops of a form's root, with the root itself wherever it has got to.
 pub view Route(name: Literal, reduction: Reduction) {
   live stops = reduction.steps.map(step => root_of(step.form))
@@ -39,10 +42,11 @@ pub view Route(name: Literal, reduction: Reduction) {
   </g>
 }
 
-// A root, with a caption on the side that has more room.
+// A root, with a caption that slides left to stay in the picture.
 pub view Marker(name: Literal, point: Point, caption: Str) {
   live pixel = camera.viewport.pixel(point)
-  live is_far_right = @pixel.x > 0.7 * camera.viewport.frame.width
+  live room = camera.viewport.frame.width - @pixel.x
+  live caption_x = min(14.0, @room - character_width * F64(caption.char_count() + 1))
 
   if camera.viewport.shows(point) {
     <g
@@ -52,7 +56,9 @@ pub view Marker(name: Literal, point: Point, caption: Str) {
       <circle class="halo" r="17"/>
       <circle class="disc" r="11"/>
       <text class="letter" y="4">{name}</text>
-      <text class="caption outlined" class.before={@is_far_right}>{caption}</text>
+      <text class="caption outlined" x={@caption_x} y={if name == "g" { 29 } else { -19 }}>
+        {caption}
+      </text>
     </g>
   }
 }

@@ -1,5 +1,5 @@
 /* This shows through where the tiles are too thin to draw. */
-.mist { fill: #5a5f94 }
+.mist { fill: #454a82 }
 
 .tiles { stroke: #aab2f0; stroke-opacity: 0.3; stroke-width: 0.6; stroke-linejoin: round }
 .coset-0 { fill: #1e2354 }

@@ -32,6 +32,9 @@ pub view Domain(viewport: Viewport) {
 pub view Axis(viewport: Viewport, tiles: [Tile]) {
   <g class="axis" transform="translate(0 {viewport.frame.height})">
     <line x2={viewport.frame.width}/>
+    if tiles.is_empty() {
+      <text x={viewport.frame.width / 2.0} y="21">"Here the tiles are too thin to draw."</text>
+    }
     for tick in ticks(viewport, tiles) {
       <line x1={tick.x} x2={tick.x} y2="5"/>
       <text x={tick.x} y="21">{tick.label}</text>
@@ -46,7 +49,7 @@ fn Tick.half_width(self) -> F64 { 16.0 + 4.0 * F64(@label.char_count()) }
 // Labels the simplest cusps that there's room for.
 fn ticks(viewport: Viewport, tiles: [Tile]) -> List<Tick> {
   var chosen = List<Tick>()
-  for tile in tiles.sorted_by(tile => tile.matrix.r) {
+  for tile in tiles.sorted_by(tile => (tile.matrix.r, tile.matrix.p.abs())) {
     cusp = tile.cusp() else continue
 
     // The tiles at p/r fan out over a width of about 1/r², and a small fan isn't worth a label.
