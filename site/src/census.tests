@@ -83,3 +83,12 @@ test "a form that was shown is forgotten with its discriminant" {
   tab.click("−163")
   expect not tab.is_visible("Use as f")
 }
+
+test "every column of the table shows, on a phone and on a projector" {
+  tab = open("/?topic=census&d=-9999999")
+  for width in [360, 1024] {
+    tab.resize(width, 768)
+    (table, card) = (tab.bounding_box(css("table")), tab.bounding_box(css(".census .card")))
+    expect table.x + table.width < card.x + card.width
+  }
+}

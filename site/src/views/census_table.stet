@@ -20,7 +20,7 @@ pub view CensusTable() {
     data_table.column("b", "b"),
     data_table.column("c", "c"),
     data_table.column("notes", "Notes", cell_class: "wrap", has_data: false),
-    data_table.actions_column("Show", width: 76),
+    data_table.actions_column("Show", width: 64),
   ]
   live table = data_table.table(
     @lines,
