@@ -14,6 +14,8 @@ pub fn reduced_forms(discriminant: Listable) -> List<Form> {
   }
 
   claim every at in 1..result.size { comes_before(result[at - 1], result[at]) }
+  claim terminates
+  claim never panics
 
   var forms = List<Form>()
   var a = 1

@@ -9,7 +9,10 @@ import ./uniqueness { reduced_form_is_unique }
 pub type Verdict = equivalent(Matrix) | mirror_images | other_class | other_discriminant
 
 pub fn compare(first: Form, second: Form) -> Verdict {
-  claim (result is :equivalent(_)) == (reduce(first).end().form == reduce(second).end().form)
+  spec f = reduce(first).end().form
+  spec g = reduce(second).end().form
+  claim (result is :equivalent(_)) == (f == g)
+  claim (result is :mirror_images) == (f != g and f.a == g.a and f.b == -g.b and f.c == g.c)
   claim if result is :equivalent(matrix) { carries(matrix, first, second) }
   claim (result is :other_discriminant) == (first.discriminant() != second.discriminant())
   claim never panics

@@ -30,6 +30,7 @@ pub fn Reduction.end(self) -> Step { @steps[@move_count()] }
 
 pub fn reduce(start: Form) -> Reduction {
   claim result.start == start
+  claim alternate(result.steps)
   claim terminates
   claim never panics
 
@@ -37,6 +38,8 @@ pub fn reduce(start: Form) -> Reduction {
   var steps: List<Step> = [step]
   while not step.form.is_reduced() {
     invariant every earlier in steps { earlier.form.discriminant() == start.discriminant() }
+    invariant steps.size > 0 and steps[steps.size - 1] == step
+    invariant alternate(steps) and (steps.size == 1 or calls_for_other_move(step))
     decreases distance_left(step.form)
 
     step = next_step(start, step)
@@ -51,6 +54,7 @@ fn next_step(start: Form, step: Step) -> Step {
   claim carries(result.matrix, start, result.form)
   claim result.form.discriminant() == start.discriminant()
   claim result.move is some(made) and carries(made.matrix(), step.form, result.form)
+  claim is_flip(result) == has_b_in_range(step.form) and calls_for_other_move(result)
   claim distance_left(result.form) < distance_left(step.form)
 
   proof entries_are_small(step.matrix, start, step.form)
@@ -76,5 +80,17 @@ fn next_move(form: Form) -> (Move, Form) {
 
 // Each move lowers this. A flip lowers a or else makes b positive, and a shift brings b into range.
 spec fn distance_left(form: Form) -> Int {
-  3 * form.a + (if not (-form.a < form.b <= form.a) { 2 } else if form.b < 0 { 1 } else { 0 })
+  3 * form.a + (if not has_b_in_range(form) { 2 } else if form.b < 0 { 1 } else { 0 })
+}
+
+spec fn has_b_in_range(form: Form) -> Bool { -form.a < form.b <= form.a }
+
+spec fn is_flip(step: Step) -> Bool { step.move is some(:flip) }
+
+spec fn alternate(steps: [Step]) -> Bool {
+  every at in 2..steps.size { is_flip(steps[at]) != is_flip(steps[at - 1]) }
+}
+
+spec fn calls_for_other_move(step: Step) -> Bool {
+  step.form.is_reduced() or is_flip(step) != has_b_in_range(step.form)
 }
