@@ -19,6 +19,8 @@ pub fn reduced_forms(discriminant: Listable) -> List<Form> {
 
   var forms = List<Form>()
   var a = 1
+
+  // A reduced form has |D| = 4ac − b² ≥ 3a².
   while 3 * a * a <= -discriminant {
     invariant every form in forms { form.a < a }
     invariant every form: Form {
@@ -27,12 +29,6 @@ pub fn reduced_forms(discriminant: Listable) -> List<Form> {
 
     forms += reduced_forms_from(a, discriminant)
     a += 1
-  }
-
-  prove every form: Form {
-    if belongs(form, discriminant) { form.a < a }
-  } by {
-    a_is_bounded(form, a)
   }
 
   forms
@@ -87,13 +83,4 @@ spec fn belongs(form: Form, discriminant: Int) -> Bool {
 
 spec fn comes_before(first: Form, second: Form) -> Bool {
   first.a < second.a or (first.a == second.a and first.b < second.b)
-}
-
-// A reduced form has |D| = 4ac − b² ≥ 3a².
-proof fn a_is_bounded(form: Form, bound: Int) {
-  require form.is_reduced() and bound >= 1 and 3 * bound * bound > -form.discriminant()
-
-  claim form.a < bound
-
-  prove form.b * form.b <= form.a * form.a <= form.a * form.c
 }

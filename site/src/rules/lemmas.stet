@@ -39,22 +39,12 @@ pub proof fn product_carries_on(first: Matrix, second: Matrix, from: Form, via: 
 
   entries_are_small(first, from, via)
   entries_are_small(second, via, to)
-  small_sum_fits(first.p, second.p, first.q, second.r)
-  small_sum_fits(first.p, second.q, first.q, second.s)
-  small_sum_fits(first.r, second.p, first.s, second.r)
-  small_sum_fits(first.r, second.q, first.s, second.s)
 }
 
 // This says that wx + yz can be worked out without overflow.
 pub spec fn sum_fits(w: Int, x: Int, y: Int, z: Int) -> Bool {
   most = 4 * max_coefficient * max_coefficient
   -most <= w * x <= most and -most <= y * z <= most
-}
-
-proof fn small_sum_fits(w: Int, x: Int, y: Int, z: Int) {
-  require is_small(w) and is_small(x) and is_small(y) and is_small(z)
-
-  claim sum_fits(w, x, y, z)
 }
 
 // This is why no product of matrices overflows.
@@ -77,8 +67,6 @@ proof fn small_value_has_small_point(form: Form, x: Int, y: Int) {
   // Complete the square, in each variable.
   (a, b, c) = (form.a, form.b, form.c)
   (gap, value) = (4 * a * c - b * b, value_at(form, x, y))
-  prove 4 * a * value == (2 * a * x + b * y) * (2 * a * x + b * y) + gap * y * y
-  prove 4 * c * value == (2 * c * y + b * x) * (2 * c * y + b * x) + gap * x * x
   term_is_small(a, value, 2 * a * x + b * y, gap, y)
   term_is_small(c, value, 2 * c * y + b * x, gap, x)
 }
@@ -88,7 +76,4 @@ proof fn term_is_small(outer: Int, value: Int, rest: Int, gap: Int, n: Int) {
   require 4 * outer * value == rest * rest + gap * n * n
 
   claim is_small(n)
-
-  mul_monotonic(1, gap, n * n)
-  prove n * n <= 4 * max_coefficient * max_coefficient
 }

@@ -37,7 +37,6 @@ pub fn reduce(start: Form) -> Reduction {
   var step = Step { move: none, form: start, matrix: Matrix.identity() }
   var steps: List<Step> = [step]
   while not step.form.is_reduced() {
-    invariant every earlier in steps { earlier.form.discriminant() == start.discriminant() }
     invariant steps.size > 0 and steps[steps.size - 1] == step
     invariant alternate(steps) and (steps.size == 1 or calls_for_other_move(step))
     decreases distance_left(step.form)

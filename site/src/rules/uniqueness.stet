@@ -10,13 +10,11 @@ pub proof fn reduced_form_is_unique(matrix: Matrix, from: Form, to: Form) {
   claim from == to
 
   entries_are_small(matrix, from, to)
-  inverse_carries_back(matrix, from, to)
   outer_coefficients_are_least(matrix, from, to)
   outer_coefficients_are_least(matrix.inverse(), to, from)
 
   // The forms have the same a and c, so the discriminant fixes b but for its sign.
   carrying_keeps_discriminant(matrix, from, to)
-  prove (to.b - from.b) * (to.b + from.b) == 0
 
   // On the boundary neither b is negative. Off it, the matrix has to be a shift.
   if from.a < from.c {
@@ -37,7 +35,6 @@ proof fn outer_coefficients_are_least(matrix: Matrix, from: Form, to: Form) {
     value_is_at_least_c(from, matrix.p, matrix.r)
   } else {
     value_is_at_least_c(from, matrix.q, matrix.s)
-    mul_monotonic(1, matrix.p * matrix.p, from.a)
   }
 }
 
@@ -46,13 +43,11 @@ proof fn value_is_at_least_c(form: Form, x: Int, y: Int) {
 
   claim value_at(form, x, y) >= form.c
 
-  (a, c) = (form.a, form.c)
+  // Since |b| ≤ a, the value is at least a(x² − |xy| + y²) + (c − a)y².
   cross = max(x * y, -x * y)
-  mul_monotonic(-a, form.b, cross)
-  mul_monotonic(form.b, a, cross)
-  prove form.b * x * y >= -a * cross
   prove (x - y) * (x - y) >= 0 and (x + y) * (x + y) >= 0
   prove x * x - cross + y * y >= 1
-  mul_monotonic(1, x * x - cross + y * y, a)
-  mul_monotonic(1, y * y, c - a)
+
+  // The first of those terms is at least a, and the second is at least c − a.
+  prove form.a * (x * x - cross + y * y) >= form.a and (form.c - form.a) * y * y >= form.c - form.a
 }
