@@ -84,3 +84,18 @@ test "the tile that is lit is the root's, and the solid edge is the left one" {
 fn path_starts_at(tab: BrowserTab, selector: Str, tick: Str) -> Bool {
   tab.attribute(css(selector), "d")?.starts_with("M{tick_at(tab, tick).to_fixed(1)} ") == true
 }
+
+test "each hop is drawn from where the root stood to where it lands" {
+  tab = open()
+  for hop in 1..=5 {
+    path = tab.attribute(css(".route > :nth-child({hop + 1})"), "d") else panic("no such hop")
+    expect path.starts_with("M{marker_place(tab)}")
+    tab.click(css(".chain li:nth-child({hop + 1}) button"))
+    expect path.ends_with(marker_place(tab))
+  }
+}
+
+fn marker_place(tab: BrowserTab) -> Text {
+  (x, y) = translation(tab, ".marker")
+  "{x.to_fixed(1)} {y.to_fixed(1)}"
+}

@@ -92,3 +92,16 @@ test "every column of the table shows, on a phone and on a projector" {
     expect table.x + table.width < card.x + card.width
   }
 }
+
+test "the roots above the picture are counted" {
+  // Those are the roots of (1, 1, 120), (2, ±1, 60) and (3, ±1, 40).
+  expect text_of(open("/?topic=census&d=-479"), "#higher") == "↑ 5 more"
+}
+
+test "a new discriminant starts on the first page" {
+  tab = open("/?topic=census&d=-479")
+  tab.click("Next page")
+  expect not tab.is_visible("principal")
+  tab.click("−999479")
+  expect tab.is_visible("principal")
+}

@@ -1,6 +1,6 @@
 import test_tabs { css, wait }
 
-import ./reading { enter, is_marked_at, open, text_of }
+import ./reading { enter, is_marked_at, open, text_of, tick_at }
 
 with test_tabs
 
@@ -53,4 +53,12 @@ test "there is no verdict while either form is half typed" {
   expect text_of(tab, "#verdict") == "Equivalent"
   tab.type(each("b of f", "b of g"), "-")
   expect tab.count(css("#verdict")) == 0 and tab.count(css(".chain")) == 1
+}
+
+test "a click on a tile puts g there, in f's class" {
+  tab = open("/?topic=compare")
+  tab.point_at(css("#plane"), tick_at(tab, "−1"), 100)
+  tab.pointer_down()
+  tab.pointer_up()
+  expect text_of(tab, ".chain li:first-child .triple") == "(24, −67, 47) (2, 5, 6)"
 }
