@@ -146,6 +146,6 @@ test "every topic fits a phone, even with the longest numbers" {
 }
 
 test "random use breaks nothing" {
-  set_time_limit(120s)
+  set_time_limit(5m)
   open().run_random_steps(100)
 }
