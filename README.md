@@ -44,6 +44,8 @@ The rest is only tested:
 - That the page shows what the rules work out. Page tests read back its figures, lists and drawings, and compare them with answers worked by hand.
 - The picture, the playback, the camera and the address. The picture uses floats, and no verdict depends on it. It leaves out tiles that are thinner than about a pixel.
 
+Pinching, the wheel and the reduced-motion setting have no tests.
+
 ## The code
 
 In site/src, rules/ is the exact arithmetic and its proofs, geometry/ is the half-plane in floats, text/ reads and writes the notation, state/ has the page's vars, and views/ draws them.
