@@ -99,3 +99,13 @@ fn marker_place(tab: BrowserTab) -> Text {
   (x, y) = translation(tab, ".marker")
   "{x.to_fixed(1)} {y.to_fixed(1)}"
 }
+
+test "zooming by hand lets go of a chosen framing, which can be chosen again" {
+  tab = open()
+  for framing in ["Whole route", "Follow the root", "Whole route"] {
+    tab.click(framing)
+    expect tab.attribute(framing, "aria-pressed") == "true"
+    tab.click("Zoom in")
+    expect tab.attribute(framing, "aria-pressed") == "false"
+  }
+}

@@ -26,7 +26,7 @@ fn expect_sound(start: Form) {
     expect substitutes(step.matrix, start, step.form)
     expect step.form.is_reduced() == (at == steps.size - 1)
     if at >= 2 {
-      expect (step.move == some(:flip)) != (steps[at - 1].move == some(:flip))
+      expect (step.move is some(:flip)) != (steps[at - 1].move is some(:flip))
     }
   }
 }
