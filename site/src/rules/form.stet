@@ -23,7 +23,14 @@ pub fn Form.checked(a: Int, b: Int, c: Int) -> Form? {
   Form { a: first, b: middle, c: last }
 }
 
-pub fn Form.discriminant(self) -> Int { @b * @b - 4 * @a * @c }
+pub fn Form.discriminant(self) -> Int {
+  // This is the spec's formula. `discriminant_completes_the_square` in lemmas.stet checks it.
+  claim result == @b * @b - 4 * @a * @c
+  claim result < 0
+  claim never panics
+
+  @b * @b - 4 * @a * @c
+}
 
 // On the boundary, where |b| = a or a = c, the forms with b and −b are equivalent. Only the one
 // with b ≥ 0 counts as reduced.

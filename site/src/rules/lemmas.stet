@@ -14,6 +14,12 @@ pub proof fn carrying_is_substitution(matrix: Matrix, from: Form, to: Form, x: I
     == value_at(from, matrix.p * x + matrix.q * y, matrix.r * x + matrix.s * y)
 }
 
+// This fixes the discriminant by the form's values, without using its formula.
+pub proof fn discriminant_completes_the_square(form: Form, x: Int, y: Int) {
+  spec linear = 2 * form.a * x + form.b * y
+  claim 4 * form.a * value_at(form, x, y) == linear * linear - form.discriminant() * y * y
+}
+
 pub proof fn carrying_keeps_discriminant(matrix: Matrix, from: Form, to: Form) {
   require carries(matrix, from, to)
 

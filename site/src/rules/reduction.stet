@@ -1,11 +1,18 @@
 // Gauss's reduction, which keeps every step that it takes.
 import ./form { Form, carries }
 import ./lemmas { carrying_keeps_discriminant, entries_are_small }
-import ./matrix { Matrix }
+import ./matrix { Matrix, replacement }
 
 pub type Move = shift(Int) | flip
 
 pub fn Move.matrix(self) -> Matrix {
+  // These are the page's own words for the two moves.
+  claim every x: Int {
+    every y: Int {
+      replacement(result, x, y) == if self is :shift(k) { (x + k * y, y) } else { (-y, x) }
+    }
+  }
+
   match self {
     :shift(k) => Matrix.shift(k)
     :flip => Matrix.flip()
@@ -24,9 +31,19 @@ pub type Reduction { pub readonly start: Form, pub readonly steps: List<Step> }
     @steps[at].move is some(move) and carries(move.matrix(), @steps[at - 1].form, @steps[at].form)
   }
 
-pub fn Reduction.move_count(self) -> Int { @steps.size - 1 }
+pub fn Reduction.move_count(self) -> Int {
+  claim result + 1 == @steps.size
 
-pub fn Reduction.end(self) -> Step { @steps[@move_count()] }
+  @steps.size - 1
+}
+
+pub fn Reduction.end(self) -> Step {
+  claim @steps.last() == result
+  claim result.form.is_reduced() and carries(result.matrix, @start, result.form)
+  claim never panics
+
+  @steps[@move_count()]
+}
 
 pub fn reduce(start: Form) -> Reduction {
   claim result.start == start
