@@ -1,7 +1,7 @@
 // Whether some matrix of determinant one carries one form to another.
 import ./form { Form, carries }
 import ./lemmas { entries_are_small, inverse_carries_back, product_carries_on }
-import ./matrix { Matrix }
+import ./matrix { Matrix, is_product }
 import ./reduction { reduce }
 import ./uniqueness { reduced_form_is_unique }
 
@@ -15,6 +15,13 @@ pub fn compare(first: Form, second: Form) -> Verdict {
   claim (result is :mirror_images) == (f != g and f.a == g.a and f.b == -g.b and f.c == g.c)
   claim if result is :equivalent(matrix) { carries(matrix, first, second) }
   claim (result is :other_discriminant) == (first.discriminant() != second.discriminant())
+
+  // The matrix reduces the first form, and then undoes the reduction of the second.
+  claim if result is :equivalent(matrix) {
+    is_product(matrix, reduce(first).end().matrix, reduce(second).end().matrix.inverse())
+  }
+
+  claim terminates
   claim never panics
 
   (left, right) = (reduce(first).end(), reduce(second).end())
@@ -28,6 +35,7 @@ pub fn compare(first: Form, second: Form) -> Verdict {
 
   if first.discriminant() != second.discriminant() { return :other_discriminant }
   if left.form.a == right.form.a and left.form.b == -right.form.b {
+    proof discriminant_fixes_c(left.form, right.form)
     :mirror_images
   } else {
     :other_class
@@ -51,4 +59,11 @@ pub proof fn no_equivalence_is_missed(matrix: Matrix, first: Form, second: Form)
   across = back.times(matrix)
   product_carries_on(across, right.matrix, left.form, second, right.form)
   reduced_form_is_unique(across.times(right.matrix), left.form, right.form)
+}
+
+proof fn discriminant_fixes_c(first: Form, second: Form) {
+  require first.a == second.a and first.b == -second.b
+  require first.discriminant() == second.discriminant()
+
+  claim first.c == second.c
 }

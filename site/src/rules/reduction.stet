@@ -1,7 +1,7 @@
 // Gauss's reduction, which keeps every step that it takes.
 import ./form { Form, carries }
 import ./lemmas { carrying_keeps_discriminant, entries_are_small }
-import ./matrix { Matrix, replacement }
+import ./matrix { Matrix, has_rows, is_product, replacement }
 
 pub type Move = shift(Int) | flip
 
@@ -25,11 +25,17 @@ pub data Step { move: Move?, form: Form, matrix: Matrix }
 
 pub type Reduction { pub readonly start: Form, pub readonly steps: List<Step> }
   claim @steps.size > 0 and @steps[0].form == @start and @steps[@steps.size - 1].form.is_reduced()
+  // It stops at its first reduced form.
+  claim every at in 1..@steps.size { not @steps[at - 1].form.is_reduced() }
   claim every step in @steps { step.form.discriminant() == @start.discriminant() }
   claim every step in @steps { carries(step.matrix, @start, step.form) }
   claim every at in 1..@steps.size {
     @steps[at].move is some(move) and carries(move.matrix(), @steps[at - 1].form, @steps[at].form)
   }
+  // A matrix's negative carries a form just as it does, so it takes these two to fix the signs.
+  claim @steps[0].move is none and has_rows(@steps[0].matrix, (1, 0), (0, 1))
+  claim every at in 1..@steps.size { multiplies_on_right(@steps[at - 1], @steps[at]) }
+  claim every at in 1..@steps.size { is_called_for(@steps[at - 1].form, @steps[at]) }
 
 pub fn Reduction.move_count(self) -> Int {
   claim result + 1 == @steps.size
@@ -40,6 +46,7 @@ pub fn Reduction.move_count(self) -> Int {
 pub fn Reduction.end(self) -> Step {
   claim @steps.last() == result
   claim result.form.is_reduced() and carries(result.matrix, @start, result.form)
+  claim result.form.discriminant() == @start.discriminant()
   claim never panics
 
   @steps[@move_count()]
@@ -70,6 +77,7 @@ fn next_step(start: Form, step: Step) -> Step {
   claim carries(result.matrix, start, result.form)
   claim result.form.discriminant() == start.discriminant()
   claim result.move is some(made) and carries(made.matrix(), step.form, result.form)
+  claim multiplies_on_right(step, result) and is_called_for(step.form, result)
   claim is_flip(result) == has_b_in_range(step.form) and calls_for_other_move(result)
   claim distance_left(result.form) < distance_left(step.form)
 
@@ -92,6 +100,19 @@ fn next_move(form: Form) -> (Move, Form) {
   // Just one k brings b + 2ak into the range −a < b ≤ a.
   k = (a - b).floor_div(2 * a)
   (:shift(k), Form { a, b: b + 2 * a * k, c: (a * k + b) * k + c })
+}
+
+spec fn multiplies_on_right(before: Step, step: Step) -> Bool {
+  step.move is some(move) and is_product(step.matrix, before.matrix, move.matrix())
+}
+
+// These are the reasons that the page gives for a move.
+spec fn is_called_for(before: Form, step: Step) -> Bool {
+  if is_flip(step) {
+    has_b_in_range(before) and (before.a > before.c or (before.a == before.c and before.b < 0))
+  } else {
+    not has_b_in_range(before) and has_b_in_range(step.form)
+  }
 }
 
 // Each move lowers this. A flip lowers a or else makes b positive, and a shift brings b into range.
