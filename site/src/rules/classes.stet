@@ -73,9 +73,32 @@ fn completed(a: Int, b: Int, discriminant: Listable) -> Form? {
 }
 
 // The class number h(D) counts only the primitive forms.
-pub fn class_number(forms: [Form]) -> Int { forms.count(form => common_factor(form) == 1) }
+pub fn class_number(forms: [Form]) -> Int {
+  claim result == forms.count(form => is_primitive(form))
+  claim never panics
 
-pub fn common_factor(form: Form) -> Int { form.a.gcd(form.b).gcd(form.c) }
+  forms.count(form => common_factor(form) == 1)
+}
+
+pub fn common_factor(form: Form) -> Int {
+  claim divides(result, form)
+  claim every factor: Int {
+    if divides(factor, form) { result % factor == 0 and factor <= result }
+  }
+
+  claim (result == 1) == is_primitive(form)
+  claim never panics
+
+  form.a.gcd(form.b).gcd(form.c)
+}
+
+pub spec fn divides(factor: Int, form: Form) -> Bool {
+  factor >= 1 and form.a % factor == 0 and form.b % factor == 0 and form.c % factor == 0
+}
+
+pub spec fn is_primitive(form: Form) -> Bool {
+  every factor: Int { factor == 1 or not divides(factor, form) }
+}
 
 spec fn belongs(form: Form, discriminant: Int) -> Bool {
   form.is_reduced() and form.discriminant() == discriminant

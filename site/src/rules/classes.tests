@@ -1,3 +1,5 @@
+import ./samples { form_of }
+
 fn listed(discriminant: Listable) -> List<(Int, Int, Int)> {
   reduced_forms(discriminant).map(form => (Int(form.a), Int(form.b), Int(form.c)))
 }
@@ -18,4 +20,32 @@ test "just the thirteen known discriminants have class number one" {
   }
 
   expect found == [3, 4, 7, 8, 11, 12, 16, 19, 27, 28, 43, 67, 163]
+}
+
+test "a common factor has to divide all three coefficients" {
+  expect common_factor(form_of(6, 10, 15)) == 1
+  expect common_factor(form_of(12, -18, 30)) == 6
+  expect common_factor(form_of(4, 0, 6)) == 2
+}
+
+// For a prime p > 3 that is 3 modulo 4, Dirichlet gives h(−p) without looking at any form. It's
+// the sum of the nonresidues less the sum of the residues, over p.
+fn by_dirichlet(prime: Int) -> Int {
+  var residues = 0
+  for n in 1..=prime / 2 { residues += n * n % prime }
+  (prime * (prime - 1) / 2 - 2 * residues) / prime
+}
+
+test "class numbers agree with Dirichlet's formula, up to the longest list" {
+  prime = each(7, 23, 47, 163, 479, 1019, 9_999_991)
+  expect class_number(reduced_forms(-prime)) == by_dirichlet(prime)
+}
+
+test "the multiples of a smaller discriminant's forms are listed, but not counted" {
+  prime = each(7, 23, 47, 163, 479, 1019)
+  forms = reduced_forms(-9 * prime)
+
+  // A conductor of 3 multiplies h by 2 where 3 splits, and by 4 where it's inert.
+  expect class_number(forms) == by_dirichlet(prime) * (if prime % 3 == 2 { 2 } else { 4 })
+  expect forms.size - class_number(forms) == by_dirichlet(prime)
 }
