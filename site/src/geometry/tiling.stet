@@ -1,5 +1,5 @@
 // The images of the fundamental domain under the modular group, which tile the half-plane.
-import ../rules/form { Form }
+import ../rules/form { Form, carries }
 import ../rules/matrix { Matrix }
 import ./geodesic { arch_through, path_through }
 import ./point { Point }
@@ -40,11 +40,20 @@ pub fn tile_at(point: Point) -> Tile {
 }
 
 // Returns the form of this class whose root is in the tile, or none if it's past the limit.
-pub fn Tile.form_like(self, reduced: Form) -> Form? { reduced.transformed(@matrix.inverse()) }
+pub fn Tile.form_like(self, reduced: Form) -> Form? {
+  claim every form: Form {
+    (result == form) == carries(@matrix.inverse(), reduced, form)
+  }
+
+  reduced.transformed(@matrix.inverse())
+}
 
 // Returns which of the six cosets of Γ(2) the matrix is in. Tiles that share an edge never share a
 // coset, and those at one cusp alternate between 2n and 2n + 1.
 pub fn Tile.coset(self) -> Int {
+  claim 0 <= result < 6
+  claim never panics
+
   [p, q, r, s] = @matrix.entries().map(entry => entry.floor_mod(2)) else never
   if r == 0 { q } else if p == 0 { 2 + s } else { 4 + s }
 }

@@ -1,4 +1,5 @@
 // Positive definite binary quadratic forms, and what a change of variables does to one.
+import ./lemmas { entries_are_small }
 import ./matrix { Matrix }
 
 // Up to this size a discriminant fits in 64 bits, and floats can still draw a root in its tile.
@@ -44,6 +45,13 @@ pub fn Form.is_reduced(self) -> Bool {
 // Returns the form after this change of variables, or none if that's past the limit.
 pub fn Form.transformed(self, matrix: Matrix) -> Form? {
   claim if result is some(form) { carries(matrix, self, form) }
+  claim every form: Form {
+    if carries(matrix, self, form) { result == form }
+  } by {
+    entries_are_small(matrix, self, form)
+  }
+
+  claim never panics
 
   // A larger entry can't give a form within the limit, as `entries_are_small` in lemmas.stet shows.
   if not matrix.entries().all(entry => Middle.of(entry) is not none) { return none }
