@@ -27,9 +27,12 @@ pub fn Form.checked(a: Int, b: Int, c: Int) -> Form? {
 pub fn Form.discriminant(self) -> Int {
   // This is the spec's formula. `discriminant_completes_the_square` in lemmas.stet checks it.
   claim result == @b * @b - 4 * @a * @c
-  claim result < 0
+  claim result < 0 and result.floor_mod(4) <= 1
   claim never panics
 
+  // A square is 0 or 1 modulo 4.
+  spec half = @b.floor_div(2)
+  prove @b * @b == 4 * half * half or @b * @b == 4 * half * (half + 1) + 1
   @b * @b - 4 * @a * @c
 }
 

@@ -15,10 +15,22 @@ pub fn Reading.value(take self) -> T? {
 pub fn Entry.showing(form: Form) -> Entry { Entry { a: "{form.a}", b: "{form.b}", c: "{form.c}" } }
 
 pub fn Entry.read(self) -> Reading<Form> {
+  spec typed = (whole_number(@a), whole_number(@b), whole_number(@c))
+  claim (result is :valid(_)) == (typed is (some(a), some(b), some(c)) and is_accepted(a, b, c))
+  claim if result is :valid(form) {
+    typed.0 == form.a and typed.1 == form.b and typed.2 == form.c
+  }
+
+  claim never panics
+
   a = whole_number(@a) else return :invalid("Enter a whole number for a.")
   b = whole_number(@b) else return :invalid("Enter a whole number for b.")
   c = whole_number(@c) else return :invalid("Enter a whole number for c.")
   if Form.checked(a, b, c) is some(form) { :valid(form) } else { :invalid(objection(a, b, c)) }
+}
+
+spec fn is_accepted(a: Int, b: Int, c: Int) -> Bool {
+  a > 0 and b * b - 4 * a * c < 0 and max(a, c) <= 1_000_000_000
 }
 
 fn objection(a: Int, b: Int, c: Int) -> Text {
@@ -36,6 +48,17 @@ fn objection(a: Int, b: Int, c: Int) -> Text {
 }
 
 pub fn read_discriminant(text: Str) -> Reading<Listable> {
+  spec typed = whole_number(text)
+  claim (result is :valid(_)) == (typed is some(d) and -10_000_000 <= d < 0 and d.floor_mod(4) <= 1)
+  claim if result is :valid(d) { typed == d }
+
+  // Within the limit, a discriminant that some form has is never refused.
+  claim every form: Form {
+    if typed == form.discriminant() and form.discriminant() >= -10_000_000 { result is :valid(_) }
+  }
+
+  claim never panics
+
   number = whole_number(text) else return :invalid("Enter a whole number for D.")
   if number >= 0 {
     return :invalid("A positive definite form has a negative discriminant.")
@@ -57,4 +80,33 @@ fn whole_number(text: Str) -> Int? {
   digits = plain.strip_prefix("-") else plain.strip_prefix("+") else plain
   if digits.is_empty() or not digits.bytes.all(byte => byte.is_digit()) { return none }
   plain.to_int() else (if plain.starts_with("-") { Int.min_value() } else { Int.max_value() })
+}
+
+// The examples, a scramble and a click on a tile all go through the fields.
+pub proof fn shown_form_reads_back(form: Form) {
+  claim Entry.showing(form).read() == :valid(form)
+
+  decimal_reads_back(form.a)
+  decimal_reads_back(form.b)
+  decimal_reads_back(form.c)
+}
+
+pub proof fn decimal_reads_back(n: Int) {
+  require Int.min_value() <= n <= Int.max_value()
+
+  claim whole_number("{n}") == n
+
+  text = "{n}"
+  prove every byte in text.bytes { byte == '-' or byte.is_digit() }
+  prove text.trim() == text
+  ascii_has_no_printed_minus(text.bytes)
+  prove text.trim().replace("−", "-") == text
+}
+
+proof fn ascii_has_no_printed_minus(bytes: [u8]) {
+  require every byte in bytes { byte < 128 }
+
+  claim bytes.replace("−", "-") == bytes
+
+  if bytes.size > 0 { ascii_has_no_printed_minus(bytes[1..]) }
 }

@@ -20,3 +20,15 @@ test "each mistake gets its own sentence" {
   expect problem("1", "0", "99999999999999999999999")
     == "This page takes a and c up to 1,000,000,000."
 }
+
+test "a number in any other notation is refused, and not read in part" {
+  typed = each("1e3", "1,000", "1_000", "1 000", "0x10", "--1", "+-1", "1-", "௧")
+  expect problem("1000", typed, "1000") == "Enter a whole number for b."
+}
+
+test "the least Int is refused in every field" {
+  least = "{Int.min_value()}"
+  expect problem(least, "0", "1").contains("a > 0") and problem("1", "0", least).contains("c > 0")
+  expect problem("1", least, "1").contains("indefinite")
+  expect read_discriminant(least) is :invalid(message) and message.contains("only down to")
+}
