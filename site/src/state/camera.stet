@@ -75,9 +75,9 @@ pub action glide() {
   restart if running
 
   (@departure, @glided) = (@viewport.eye, 0.0)
-  var last_frame = await Window.next_frame()
+  var last_frame = await motion.next_frame()
   while @glided < 1.0 {
-    now = await Window.next_frame()
+    now = await motion.next_frame()
     seconds = 0.45 + 0.1 * @departure.hyperbolic_distance(@wanted)
     @glided += motion.seconds_between(last_frame, now) / seconds
     last_frame = now

@@ -13,20 +13,24 @@ pub var is_playing = false
 
 pub live last = study.on_stage.map(reduction => reduction.move_count()).max() else 0
 
-// The step that the root last stood on, which is the one that the figures describe.
-pub live step = whole(if F64(@goal) < @position { @position.ceil() } else { @position.floor() })
+// The step that this hop began from.
+live takeoff = whole(if F64(@goal) < @position { @position.ceil() } else { @position.floor() })
 
 // The step that the root will stand on when this hop is over.
-pub live landing = @step + (@goal - @step).sign()
+pub live landing = @takeoff + (@goal - @takeoff).sign()
+
+// The step that the root last stood on, which is the one that the figures describe. With reduced
+// motion, the root cuts to its landing halfway through a hop.
+pub live step = if motion.prefers_stillness { whole(@position.round()) } else { @takeoff }
 
 pub live is_finished = @last > 0 and @position == F64(@last)
 
 task hop {
   run while @position != F64(@goal)
 
-  var last_frame = await Window.next_frame()
+  var last_frame = await motion.next_frame()
   loop {
-    now = await Window.next_frame()
+    now = await motion.next_frame()
     stride = motion.seconds_between(last_frame, now) / seconds_for_hop()
     last_frame = now
     @position = F64(@goal).clamp(@position - stride, @position + stride)
@@ -38,7 +42,7 @@ task hop {
 fn seconds_for_hop() -> F64 {
   usual = 1.2
   (:close_up, some(reduction)) = (camera.framing, study.first) else return usual
-  (from, to) = (root_at(reduction, @step), root_at(reduction, @landing))
+  (from, to) = (root_at(reduction, @takeoff), root_at(reduction, @landing))
   usual + 0.2 * from.hyperbolic_distance(to)
 }
 
