@@ -76,6 +76,20 @@ test "the panel describes the step that is chosen" {
   expect text_of(tab, "#explanation").starts_with("Next, flip. a = 4 is more than c = 2")
 }
 
+test "each step is marked when it's chosen, and announces the move that follows it" {
+  tab = open()
+  for at, next in ["Next, shift.", "Next, flip.", "Next, shift.", "Next, flip.", "Next, shift."] {
+    step = css(".chain li:nth-child({at + 1}) button")
+    tab.click(step)
+    expect tab.attribute(step, "aria-current") == "step" and tab.count(css("[aria-current]")) == 1
+    expect text_of(tab, "#explanation strong") == next
+  }
+}
+
+test "a screen reader gets a matrix row by row" {
+  expect open().name_of(css(".chain li:last-child .matrix")) == "−3, −4; −2, −3"
+}
+
 test "each example ends where its name says" {
   tab = open()
   for (example, reduced) in [

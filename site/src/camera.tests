@@ -95,6 +95,19 @@ test "each hop is drawn from where the root stood to where it lands" {
   }
 }
 
+test "each root on the route has a faint dot, and the mirror image's root has none" {
+  tab = open()
+  dots = tab.attribute(css(".orbit"), "d") else panic("the class isn't drawn")
+  for step in 1..=6 {
+    tab.click(css(".chain li:nth-child({step}) button"))
+    expect dots.contains("M{marker_place(tab)}h0")
+  }
+
+  // The reduced root has a real part of −1/4, and that of (2, −1, 3) has 1/4.
+  quarter = 0.75 * tick_at(tab, "0") + 0.25 * tick_at(tab, "1")
+  expect not dots.contains("M{quarter.to_fixed(1)} {translation(tab, ".marker").1.to_fixed(1)}h0")
+}
+
 fn marker_place(tab: BrowserTab) -> Text {
   (x, y) = translation(tab, ".marker")
   "{x.to_fixed(1)} {y.to_fixed(1)}"

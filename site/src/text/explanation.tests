@@ -3,6 +3,8 @@ import ../rules/samples { form_of }
 test "a shift says which way the root goes" {
   expect of_step(form_of(4, 19, 24), :shift(-2))
     == "b = 19 is outside −4 < b ≤ 4. Replacing x by x − 2y moves the root 2 to the right."
+  expect of_step(form_of(24, -67, 47), :shift(1))
+    == "b = −67 is outside −24 < b ≤ 24. Replacing x by x + y moves the root 1 to the left."
 }
 
 test "the boundary is mentioned just where it decides" {
