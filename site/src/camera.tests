@@ -95,7 +95,7 @@ test "each hop is drawn from where the root stood to where it lands" {
   }
 }
 
-test "each root on the route has a faint dot, and the mirror image's root has none" {
+test "f's class has faint dots on its route and off it, and its mirror image has none" {
   tab = open()
   dots = tab.attribute(css(".orbit"), "d") else panic("the class isn't drawn")
   for step in 1..=6 {
@@ -103,9 +103,15 @@ test "each root on the route has a faint dot, and the mirror image's root has no
     expect dots.contains("M{marker_place(tab)}h0")
   }
 
-  // The reduced root has a real part of −1/4, and that of (2, −1, 3) has 1/4.
-  quarter = 0.75 * tick_at(tab, "0") + 0.25 * tick_at(tab, "1")
-  expect not dots.contains("M{quarter.to_fixed(1)} {translation(tab, ".marker").1.to_fixed(1)}h0")
+  // These are the roots of (24, −13, 2), which is in f's class, and of (2, −1, 3).
+  expect dots.contains(dot_at(tab, 13.0 / 48.0, (23.0).sqrt() / 48.0))
+  expect not dots.contains(dot_at(tab, 0.25, (23.0).sqrt() / 4.0))
+}
+
+fn dot_at(tab: BrowserTab, x: F64, y: F64) -> Text {
+  (zero, axis) = (tick_at(tab, "0"), translation(tab, ".axis").1)
+  unit = tick_at(tab, "1") - zero
+  "M{(zero + x * unit).to_fixed(1)} {(axis - y * unit).to_fixed(1)}h0"
 }
 
 fn marker_place(tab: BrowserTab) -> Text {
