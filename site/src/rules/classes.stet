@@ -104,6 +104,6 @@ spec fn belongs(form: Form, discriminant: Int) -> Bool {
   form.is_reduced() and form.discriminant() == discriminant
 }
 
-spec fn comes_before(first: Form, second: Form) -> Bool {
+pub spec fn comes_before(first: Form, second: Form) -> Bool {
   first.a < second.a or (first.a == second.a and first.b < second.b)
 }

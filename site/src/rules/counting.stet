@@ -1,10 +1,10 @@
 // Why counting a list's primitive forms counts the classes of primitive forms. Nothing here runs.
-import ./classes { Listable, common_factor, divides, reduced_forms }
-import ./equivalence { no_equivalence_is_missed }
+import ./classes { Listable, comes_before, common_factor, divides, reduced_forms }
 import ./form { Form, carries }
-import ./lemmas { entries_are_small, inverse_carries_back }
+import ./lemmas { entries_are_small, inverse_carries_back, product_carries_on }
 import ./matrix { Matrix }
 import ./reduction { reduce }
+import ./uniqueness { reduced_form_is_unique }
 
 // The page says that each form of a discriminant is equivalent to exactly one in its list.
 pub proof fn each_class_is_listed_once(form: Form, discriminant: Listable) {
@@ -28,8 +28,35 @@ pub proof fn each_class_is_listed_once(form: Form, discriminant: Listable) {
       if carries(matrix, form, other) { other == reduced }
     }
   } by {
-    no_equivalence_is_missed(matrix, form, other)
+    routes_end_together(form, matrix, other, reduce(form).end().matrix, reduced)
   }
+
+  prove every later in 0..listed.size {
+    every earlier in 0..later { listed[earlier] != listed[later] }
+  } by {
+    order_carries_on(listed, earlier, later)
+  }
+}
+
+proof fn routes_end_together(start: Form, first: Matrix, one: Form, second: Matrix, other: Form) {
+  require carries(first, start, one) and carries(second, start, other)
+  require one.is_reduced() and other.is_reduced()
+
+  claim one == other
+
+  entries_are_small(first, start, one)
+  inverse_carries_back(first, start, one)
+  product_carries_on(first.inverse(), second, one, start, other)
+  reduced_form_is_unique(first.inverse().times(second), one, other)
+}
+
+proof fn order_carries_on(forms: [Form], earlier: Int, later: Int) {
+  require every at in 1..forms.size { comes_before(forms[at - 1], forms[at]) }
+  require 0 <= earlier < later < forms.size
+
+  claim comes_before(forms[earlier], forms[later])
+
+  if earlier < later - 1 { order_carries_on(forms, earlier, later - 1) }
 }
 
 // So a class is primitive just when its listed form is.
