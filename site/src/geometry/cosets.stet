@@ -9,7 +9,10 @@ pub proof fn shades_are_cosets(from: Tile, between: Matrix, to: Tile) {
 
   claim (from.coset() == to.coset()) == (parities(between) == (true, false, false, true))
 
+  // A shade stands for one matrix modulo 2.
   coset_names_parities(from, to)
+
+  // Modulo 2 the first tile's matrix is invertible, so only the identity leaves it as it is.
   parity_of_entry(between.p, from.matrix.p, between.q, from.matrix.r)
   parity_of_entry(between.p, from.matrix.q, between.q, from.matrix.s)
   parity_of_entry(between.r, from.matrix.p, between.s, from.matrix.r)
@@ -28,16 +31,12 @@ proof fn determinant_is_odd(matrix: Matrix) {
   claim (is_odd(matrix.p) and is_odd(matrix.s)) != (is_odd(matrix.q) and is_odd(matrix.r))
 
   parity_of_product(matrix.p, matrix.s)
-  parity_of_product(matrix.q, matrix.r)
 }
 
 proof fn parity_of_product(x: Int, y: Int) { claim is_odd(x * y) == (is_odd(x) and is_odd(y)) }
 
 proof fn parity_of_entry(w: Int, x: Int, y: Int, z: Int) {
   claim is_odd(w * x + y * z) == ((is_odd(w) and is_odd(x)) != (is_odd(y) and is_odd(z)))
-
-  parity_of_product(w, x)
-  parity_of_product(y, z)
 }
 
 spec fn is_odd(n: Int) -> Bool { n.floor_mod(2) == 1 }

@@ -52,8 +52,6 @@ pub proof fn no_equivalence_is_missed(matrix: Matrix, first: Form, second: Form)
   (left, right) = (reduce(first).end(), reduce(second).end())
   entries_are_small(left.matrix, first, left.form)
   inverse_carries_back(left.matrix, first, left.form)
-  entries_are_small(matrix, first, second)
-  entries_are_small(right.matrix, second, right.form)
   back = left.matrix.inverse()
   product_carries_on(back, matrix, left.form, first, second)
   across = back.times(matrix)

@@ -30,9 +30,6 @@ pub fn Form.discriminant(self) -> Int {
   claim result < 0 and result.floor_mod(4) <= 1
   claim never panics
 
-  // A square is 0 or 1 modulo 4.
-  spec half = @b.floor_div(2)
-  prove @b * @b == 4 * half * half or @b * @b == 4 * half * (half + 1) + 1
   @b * @b - 4 * @a * @c
 }
 

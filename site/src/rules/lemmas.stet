@@ -30,8 +30,6 @@ pub proof fn inverse_carries_back(matrix: Matrix, from: Form, to: Form) {
   require carries(matrix, from, to)
 
   claim carries(matrix.inverse(), to, from)
-
-  entries_are_small(matrix, from, to)
 }
 
 pub proof fn product_carries_on(first: Matrix, second: Matrix, from: Form, via: Form, to: Form) {

@@ -45,7 +45,11 @@ proof fn value_is_at_least_c(form: Form, x: Int, y: Int) {
 
   // Since |b| ≤ a, the value is at least a(x² − |xy| + y²) + (c − a)y².
   cross = max(x * y, -x * y)
+
+  // No square is negative, so x² + y² ≥ 2|xy|.
   prove (x - y) * (x - y) >= 0 and (x + y) * (x + y) >= 0
+
+  // Since y isn't 0, that leaves at least 1.
   prove x * x - cross + y * y >= 1
 
   // The first of those terms is at least a, and the second is at least c − a.

@@ -98,9 +98,7 @@ pub proof fn decimal_reads_back(n: Int) {
 
   text = "{n}"
   prove every byte in text.bytes { byte == '-' or byte.is_digit() }
-  prove text.trim() == text
   ascii_has_no_printed_minus(text.bytes)
-  prove text.trim().replace("−", "-") == text
 }
 
 proof fn ascii_has_no_printed_minus(bytes: [u8]) {
