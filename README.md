@@ -6,12 +6,13 @@ Enter a positive definite form ax² + bxy + cy², and watch Gauss reduction shif
 - **Compare** reduces two forms together. It gives a matrix from one to the other, or says why there's none.
 - **All reduced forms** lists and plots those of a discriminant, with the class number.
 
-← and → step, and P plays. Drag the picture sideways, and pinch or Ctrl-scroll to zoom. The address holds your forms, so it can be shared.
+← and → step, and P plays. Drag the picture sideways, and pinch or Ctrl-scroll to zoom. The address holds your forms, so it can be shared. If your device asks for reduced motion, the root and the camera cut from place to place.
 
 The page has no server. It's written in Stet, whose pages are experimental, and it has only been tried in Chromium.
 
     stet run --watch    # serves it locally, and needs Node 22.15 or later
     stet test           # runs the tests, some of them in Chromium
+    stet test --scripts # also tries Ctrl-scroll, and needs Python 3.10 and Chromium on the PATH
     stet prove          # proves the claims
     stet release        # writes the site to site/dist, which works from any folder
 
@@ -25,26 +26,35 @@ The page has no server. It's written in Stet, whose pages are experimental, and 
 
 ## The rules, and how they're checked
 
-These are proved of the code in site/src/rules, for every form within the limits.
+These are proved for every form within the limits. The files are in site/src.
 
 | Rule | Where |
 |-|-|
-| Three integers are accepted exactly when they give a positive definite form. | form.stet |
-| Every matrix has determinant 1. | matrix.stet |
-| At every step the discriminant is the starting form's, and the accumulated matrix carries the starting form exactly to the current one. | reduction.stet |
-| Each step's move turns the form before it into its own. Shifts and flips alternate, and always end at a reduced form, with no overflow. | reduction.stet |
-| No two different reduced forms are equivalent, on the boundary or off it. | uniqueness.stet |
-| Two forms are called equivalent exactly when their reduced forms match, and the matrix given then carries one to the other. Forms that are equivalent are never called anything else. | equivalence.stet |
-| A discriminant's list has all of its reduced forms, each once, and nothing else. | classes.stet |
+| Three integers are accepted exactly when they give a positive definite form. A discriminant is accepted exactly when it's negative, and 0 or 1 modulo 4. A number in plain digits is read exactly, and no text crashes the reader. | rules/form.stet, text/entry.stet |
+| Every matrix has determinant 1. | rules/matrix.stet |
+| At every step the discriminant, b² − 4ac, is the starting form's, and the accumulated matrix carries the starting form exactly to the current one. | rules/form.stet, rules/reduction.stet |
+| The first matrix is the identity. Each later one is the one before times its move, on the right. A shift replaces x by x + ky, and a flip replaces (x, y) by (−y, x). | rules/reduction.stet |
+| Each step's move turns the form before it into its own. It's a shift just when b is outside −a < b ≤ a, and then it brings b inside. | rules/reduction.stet |
+| Shifts and flips alternate, always reach a reduced form with no overflow, and stop at the first one. | rules/reduction.stet |
+| No two different reduced forms are equivalent, on the boundary or off it. | rules/uniqueness.stet |
+| Two forms are called equivalent exactly when their reduced forms match. The matrix given then carries one to the other, by reducing the first and undoing the reduction of the second. Forms that are equivalent are never called anything else. | rules/equivalence.stet |
+| A discriminant's list has all of its reduced forms, each once, and nothing else. Each form of that discriminant is equivalent to exactly one of them. | rules/classes.stet, rules/counting.stet |
+| The common factor is the greatest number that divides a, b and c, and equivalent forms have the same one. The class number counts the listed forms where it's 1. | rules/classes.stet, rules/counting.stet |
+| Two tiles get the same one of the six shades exactly when their matrices are in the same coset of Γ(2). | geometry/cosets.stet, geometry/tiling.stet |
+| A tile offers the form of f's class that its matrix reduces, whenever that form is within the limits. | geometry/tiling.stet |
 
-The rest is only tested:
+**Where the proofs stop.** They end at the values that these functions return, and say nothing of what the page passes in or draws. They're of the Stet source, and not of the JavaScript that's built from it. They assume Stet's own library, and that memory doesn't run out. A claim that names a product or an inverse of matrices assumes that it fits in 64 bits, which is proved for those that a reduction or a comparison works out.
 
-- Reading the typed numbers, and writing out forms, matrices and explanations.
-- The class number and the notes beside the list.
-- That the page shows what the rules work out. Page tests read back its figures, lists and drawings, and compare them with answers worked by hand.
-- The picture, the playback, the camera and the address. The picture uses floats, and no verdict depends on it. It leaves out tiles that are thinner than about a pixel.
+**Only tested:**
 
-Pinching, the wheel and the reduced-motion setting have no tests.
+- Reading spaces, a plus, a printed minus or an overlong number, refusing other notations, and which sentence a refusal gets.
+- Writing out forms, matrices and explanations, and the notes beside the list.
+- That the page shows what the rules work out. Page tests read back its figures, lists and drawings, and compare them with answers worked separately. That includes figures past 2⁵³, the list's later pages, and sorting it by each column.
+- Finding the tiles in view and the one under the pointer, and drawing each in its shade.
+- The rest of the picture, the playback, the camera and the address. The picture uses floats, and no verdict depends on it. It leaves out tiles that are thinner than about a pixel.
+- Dragging, pinching, the wheel and the reduced-motion setting, with simulated input in Chromium.
+
+**Checked at run time.** In the picture, the notation and the views, a sum or an index that the compiler can't prove safe is checked as it runs, so it can't silently go wrong.
 
 ## The code
 
