@@ -26,3 +26,11 @@ test "a link to a form that isn't positive definite says so" {
 test "a garbled link opens the usual page" {
   expect text_of(open("/?topic=none&f=7"), "#polynomial") == "24x² − 67xy + 47y²"
 }
+
+test "a reload keeps a form that has an underscore in a field" {
+  tab = open("/?f=5_1_7")
+  tab.type("c of f", "1_000")
+  wait(2s)
+  tab.reload()
+  expect [tab.value("a of f"), tab.value("b of f"), tab.value("c of f")] == ["5", "1", "1_000"]
+}
