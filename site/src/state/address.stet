@@ -9,7 +9,7 @@ import ./study { Topic }
 pub fn entry(name: Str) -> Entry? {
   text = try router.query(name)
   [a, b, c] = text.split('_').list() else return none
-  Entry { a, b, c }
+  Entry { a: unescaped(a), b: unescaped(b), c: unescaped(c) }
 }
 
 pub fn topic() -> Topic? { Topic.from_name(try router.query("topic")) }
@@ -27,4 +27,9 @@ task keep_up {
   }
 }
 
-fn joined(typed: Entry) -> Text { "{typed.a}_{typed.b}_{typed.c}" }
+fn joined(typed: Entry) -> Text { "{escaped(typed.a)}_{escaped(typed.b)}_{escaped(typed.c)}" }
+
+// An underscore separates the fields, so one that was typed has to be written another way.
+fn escaped(field: Str) -> Text { field.replace("%", "%25").replace("_", "%5F") }
+
+fn unescaped(field: Str) -> Text { field.replace("%5F", "_").replace("%25", "%") }
