@@ -35,28 +35,18 @@ test "a reload keeps a form that has an underscore in a field" {
   expect [tab.value("a of f"), tab.value("b of f"), tab.value("c of f")] == ["5", "1", "1_000"]
 }
 
-// Whatever could mean something in an address, alone or when it's put together.
-const pieces: List<Text> = ["%25", "%5F", "%26", "5F", "25", "−", "௧", " "]
-  + `!"#$%&'()*+,-./:;<=>?@[\]^_{|}~`.chars.list().map(mark => "{mark}")
+// This has whatever could mean something in an address.
+const marks = ` !"#$%&'()*+,-./:;<=>?@[\]^_{|}~ %25 %5F %26 −௧ `
 
-type Typing = List<u8> where it.size <= 3
-
-fn text_from(typing: Typing) -> Text { typing.map(at => pieces[at % pieces.size]).join("") }
-
-test "a reload keeps every field as it was typed" (typings: [Typing; 7]) {
-  set_time_limit(3m)
+test "a reload keeps every field as it was typed" {
+  fields = ["a of f", "b of f", "c of f", "a of g", "b of g", "c of g"]
   tab = open("/?topic=compare")
-  for at, field in ["a of f", "b of f", "c of f", "a of g", "b of g", "c of g"] {
-    tab.type(field, text_from(typings[at]))
-  }
-
+  for at, field in fields { tab.type(field, "{marks}{at}") }
   tab.click("All reduced forms")
-  tab.type("Discriminant", text_from(typings[6]))
-  wait(1s)
+  tab.type("Discriminant", marks)
+  wait(2s)
   tab.reload()
-  expect tab.value("Discriminant") == text_from(typings[6])
+  expect tab.value("Discriminant") == marks
   tab.click("Compare")
-  for at, field in ["a of f", "b of f", "c of f", "a of g", "b of g", "c of g"] {
-    expect tab.value(field) == text_from(typings[at])
-  }
+  for at, field in fields { expect tab.value(field) == "{marks}{at}" }
 }

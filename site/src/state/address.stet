@@ -2,15 +2,12 @@
 import router
 
 import ../text/entry { Entry }
+import ../text/link { joined, parted }
 import ./census
 import ./study { Topic }
 
 // A link's numbers go into the fields as they are, where they're checked as if they'd been typed.
-pub fn entry(name: Str) -> Entry? {
-  text = try router.query(name)
-  [a, b, c] = text.split('_').list() else return none
-  Entry { a: unescaped(a), b: unescaped(b), c: unescaped(c) }
-}
+pub fn entry(name: Str) -> Entry? { parted(try router.query(name)) }
 
 pub fn topic() -> Topic? { Topic.from_name(try router.query("topic")) }
 
@@ -26,10 +23,3 @@ task keep_up {
     router.replace("?topic={name}&f={f}&g={g}")
   }
 }
-
-fn joined(typed: Entry) -> Text { "{escaped(typed.a)}_{escaped(typed.b)}_{escaped(typed.c)}" }
-
-// An underscore separates the fields, so one that was typed has to be written another way.
-fn escaped(field: Str) -> Text { field.replace("%", "%25").replace("_", "%5F") }
-
-fn unescaped(field: Str) -> Text { field.replace("%5F", "_").replace("%25", "%") }
