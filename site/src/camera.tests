@@ -128,3 +128,14 @@ test "zooming by hand lets go of a chosen framing, which can be chosen again" {
     expect tab.attribute(framing, "aria-pressed") == "false"
   }
 }
+
+test "with the whole route in view, the root doesn't leave the picture during a long shift" {
+  tab = open("/?f=1_-20_122")
+  tab.click("Next")
+  for _ in 0..8 {
+    wait(200ms)
+    expect tab.count(css(".marker")) == 1
+  }
+
+  expect text_of(tab, ".caption") == "(1, 0, 22)"
+}
