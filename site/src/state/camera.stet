@@ -1,5 +1,6 @@
 // Where the picture is looking.
 import ../geometry/point { Point, root_of }
+import ../geometry/route { landmarks }
 import ../geometry/viewport { Frame, Viewport }
 import ./census
 import ./motion
@@ -29,11 +30,11 @@ task watch_window {
 }
 
 live frame = frame_for(@window_width <= 640, study.topic)
-live roots = if study.topic is :census { listed_roots() } else { roots_on_routes() }
-live overview = @frame.showing(@roots)
+live sights = if study.topic is :census { listed_roots() } else { landmarks_of_routes() }
+live overview = @frame.showing(@sights)
 
-live is_deep =
-  study.topic is :reduce and @roots.any(root => root.y * @overview.scale() < least_clearance_pixels)
+live is_deep = study.topic is :reduce
+  and @sights.any(sight => sight.y * @overview.scale() < least_clearance_pixels)
 
 pub live framing = @chosen else (if @is_deep { Framing.close_up } else { Framing.whole })
 
@@ -56,8 +57,8 @@ table frame_for(is_phone: Bool, topic: Topic) -> Frame {
   true  | _       => Frame { width: 420.0, height: 280.0 }
 }
 
-fn roots_on_routes() -> List<Point> {
-  study.on_stage.flat_map(reduction => reduction.steps).map(step => root_of(step.form))
+fn landmarks_of_routes() -> List<Point> {
+  study.on_stage.flat_map(reduction => landmarks(reduction))
 }
 
 // In a long list a few roots are far above the rest, and showing those would hide all the others.
