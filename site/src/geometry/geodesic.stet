@@ -33,6 +33,13 @@ pub fn along(from: Point, to: Point, share: F64) -> Point {
   arch.point(arch.angle(from) + (arch.angle(to) - arch.angle(from)) * share)
 }
 
+// Returns the top of the geodesic, if that's between its ends.
+pub fn summit(from: Point, to: Point) -> Point? {
+  arch = try arch_through(from, to)
+  if (from.x < arch.center) == (to.x < arch.center) { return none }
+  Point { x: arch.center, y: arch.radius }
+}
+
 // Returns an SVG path that joins the points by geodesics.
 pub fn path_through(viewport: Viewport, points: [Point]) -> Text {
   var path = "M{place(viewport, points[0])}"
@@ -47,10 +54,10 @@ fn segment(viewport: Viewport, from: Point, to: Point) -> Text {
 
   radius = tenths(arch.radius * viewport.scale())
   arc = "A{radius} {radius} 0 0 {if from.x < to.x { 1 } else { 0 }} "
-  if (from.x < arch.center) == (to.x < arch.center) { return arc + place(viewport, to) }
+  top = summit(from, to) else return arc + place(viewport, to)
 
   // Rounding moves an arc that's nearly a half circle by several pixels, so it's cut at its top.
-  arc + place(viewport, Point { x: arch.center, y: arch.radius }) + arc + place(viewport, to)
+  arc + place(viewport, top) + arc + place(viewport, to)
 }
 
 // Only the feet of a huge arch can show, so they get all of its short lines.
