@@ -112,3 +112,10 @@ test "Same as f brings back f's list, and only that list says what f reduces to"
   tab.click("Same as f")
   expect text_of(tab, ".facts dd") == "h(−23) = 3 (2, 1, 3)" and tab.is_visible("class of f")
 }
+
+test "Show all brings in the roots that were above the picture" {
+  tab = open("/?topic=census&d=-479")
+  tab.click("Show all")
+  wait(3s)
+  expect tab.count(css("#higher")) == 0
+}
