@@ -139,3 +139,30 @@ test "with the whole route in view, the root doesn't leave the picture during a 
 
   expect text_of(tab, ".caption") == "(1, 0, 22)"
 }
+
+// Counts the stops of the routes, and the dots of a list.
+fn roots_drawn(tab: BrowserTab) -> Int {
+  if tab.count(css("#roots")) == 0 { return tab.count(css(".stop")) }
+  dots = tab.attribute(css("#roots"), "d") else panic("the roots have no path")
+  dots.bytes.count(byte => byte == 'M')
+}
+
+test "in each topic, Show all shows every root, wherever the camera was" {
+  set_time_limit(120s)
+  (query, roots) = each(
+    ("f=24_-67_47", 6),
+    ("f=164376_-144259_31651", 13),
+    ("topic=compare&f=1_-20_122&g=1_0_1000000000", 3),
+    ("topic=census&d=-163", 1),
+    ("topic=census&d=-576", 18),
+    ("topic=census&d=-10000000", 2184),
+  )
+
+  tab = open("/?{query}")
+  for zooms in [0, 4] {
+    for _ in 0..zooms { tab.click("Zoom in") }
+    tab.click("Show all")
+    wait(4s)
+    expect roots_drawn(tab) == roots
+  }
+}
