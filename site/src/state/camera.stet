@@ -62,10 +62,11 @@ fn landmarks_of_routes() -> List<Point> {
 }
 
 // In a long list a few roots are far above the rest, and showing those would hide all the others.
+// So they're left out until someone asks for the whole list, or picks one.
 fn listed_roots() -> List<Point> {
-  (is_short, picked) = (census.forms.size <= 10, census.picked)
+  (shows_all, picked) = (census.forms.size <= 10 or @chosen is some(:whole), census.picked)
   census.forms
-    .filter(form => is_short or root_of(form).y <= 3.0 or picked == form)
+    .filter(form => shows_all or root_of(form).y <= 3.0 or picked == form)
     .map(form => root_of(form))
 }
 
