@@ -43,3 +43,12 @@ test "a click or a tap on another tile either picks its form or says why not" {
   // The first three tiles share an edge with the golden one, and the rest are too deep.
   expect refused == 3
 }
+
+test "the mark of a tap that was refused goes with its class" {
+  tab = open("/?f=999999999_7_1000000000")
+  tab.finger_down(css("#plane"), 300, 100)
+  tab.finger_up()
+  expect text_of(tab, "#offer") == refusal
+  tab.tap("Five hops")
+  expect tab.count(css("#offer")) == 0
+}

@@ -22,9 +22,14 @@ pub fn dots(viewport: Viewport, points: [Point]) -> Text {
   points.filter(point => viewport.shows(point)).map(point => "M{place(viewport, point)}h0").join("")
 }
 
-// The tile under the pointer.
-pub view Offer(viewport: Viewport, tile: Tile, form: Form) {
+// The tile under the pointer. It has no form if that would be past the limit.
+pub view Offer(viewport: Viewport, tile: Tile, form: Form?) {
   <path class="offered-tile" d={tile.outline(viewport)}/>
-  <path class="offered-root" d={dots(viewport, [root_of(form)])}/>
-  <text id="offer" class="outlined" x="16" y="28">"Click for {notation.triple(form)}"</text>
+  if form is some(offered) { <path class="offered-root" d={dots(viewport, [root_of(offered)])}/> }
+  <text id="offer" class="outlined" x="16" y="28">
+    match form {
+      some(offered) => "Click for {notation.triple(offered)}"
+      none => "This tile's form is too large."
+    }
+  </text>
 }

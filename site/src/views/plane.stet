@@ -19,6 +19,13 @@ pub view Plane(label: Str, reduced: Form? = none, on.pick: Form, children: view(
   live tiles = visible_tiles(@viewport)
   live offer = offer_at(@viewport, @hovered, reduced)
 
+  // A mark that a tap left would otherwise linger over the next form's picture.
+  task unmark {
+    restart on reduced
+
+    @hovered = none
+  }
+
   fn pixel_of(event: PointerEvent) -> Pixel {
     ratio = @viewport.frame.width / event.width
     Pixel { x: event.x * ratio, y: event.y * ratio }
@@ -31,8 +38,11 @@ pub view Plane(label: Str, reduced: Form? = none, on.pick: Form, children: view(
 
   fn lift_pointer(event: PointerEvent) {
     if not @pointers.lift(event) { return }
-    @hovered = none
-    if offer_at(@viewport, pixel_of(event), reduced) is some((_, form)) { on.pick(form) }
+    (_, form) = offer_at(@viewport, pixel_of(event), reduced) else return
+
+    // A finger can't hover, so a tile that has no form to pick stays marked after the tap.
+    @hovered = if form is none { pixel_of(event) } else { none }
+    if form is some(picked) { on.pick(picked) }
   }
 
   fn follow(motion: gestures.Motion, event: PointerEvent) {
@@ -57,14 +67,14 @@ pub view Plane(label: Str, reduced: Form? = none, on.pick: Form, children: view(
     <svg
       id="plane"
       class="math"
-      class.offering={@offer is not none}
+      class.offering={@offer is some((_, some(_)))}
       viewBox="0 0 {@viewport.frame.width} {@viewport.frame.height + axis_height}"
       role="img"
       aria-label={label}
       on.pointerdown={if event.button == 0 { @pointers.press(event) }}
       on.pointermove={move_pointer(event)}
       on.pointerup={lift_pointer(event)}
-      on.pointerleave={@hovered = none}
+      on.pointerleave={if not event.touch { @hovered = none }}
       on.pointercancel={@pointers.cancel(event)}
       on.wheel={turn_wheel(event)}
     >
@@ -83,10 +93,10 @@ pub view Plane(label: Str, reduced: Form? = none, on.pick: Form, children: view(
   </div>
 }
 
-// Returns the tile at a pixel, and the form that a click there would pick.
-fn offer_at(viewport: Viewport, pixel: Pixel?, reduced: Form?) -> (Tile, Form)? {
+// Returns the tile at a pixel, and the form that a click there would pick, unless it's too large.
+fn offer_at(viewport: Viewport, pixel: Pixel?, reduced: Form?) -> (Tile, Form?)? {
   at = try pixel
   if at.y > viewport.frame.height - 1.0 { return none }
   tile = tile_at(viewport.point(at))
-  (tile, try tile.form_like(try reduced))
+  (tile, tile.form_like(try reduced))
 }
