@@ -13,6 +13,7 @@ test "the keys slide the picture, and pick a tile" {
   tab_to_picture(tab)
   for _ in 0..8 { tab.press("left") }
   expect tick_at(tab, "0").is_near(zero + 180.0, 0.01)
+  for _ in 0..8 { tab.press("up") }
   tab.press("enter")
   expect text_of(tab, ".chain .triple") == "(2, 5, 6) (2, 1, 3)"
 }
@@ -48,6 +49,9 @@ test "the keys offer and pick what the pointer would, at every height" {
   set_time_limit(120s)
   tab = open("/?topic={each("reduce", "compare")}")
   tab_to_picture(tab)
+
+  // This leaves the cusp at −1/2, above which there are few tiles.
+  for _ in 0..2 { tab.press("right") }
   for _ in 0..30 { tab.press("up") }
   var offers = Set<Text>()
   for _ in 0..22 {

@@ -22,13 +22,13 @@ pub fn dots(viewport: Viewport, points: [Point]) -> Text {
   points.filter(point => viewport.shows(point)).map(point => "M{place(viewport, point)}h0").join("")
 }
 
-// The tile under the pointer. It has no form if that would be past the limit.
-pub view Offer(viewport: Viewport, tile: Tile, form: Form?) {
+// The tile under the pointer or the sight. It has no form if that would be past the limit.
+pub view Offer(viewport: Viewport, tile: Tile, form: Form?, verb: Str) {
   <path class="offered-tile" d={tile.outline(viewport)}/>
   if form is some(offered) { <path class="offered-root" d={dots(viewport, [root_of(offered)])}/> }
   <text id="offer" class="outlined" x="16" y="28">
     match form {
-      some(offered) => "Click for {notation.triple(offered)}"
+      some(offered) => "{verb} for {notation.triple(offered)}"
       none => "This tile's form is too large."
     }
   </text>

@@ -4,6 +4,11 @@
 svg { display: block; width: 100%; user-select: none; touch-action: pan-y; cursor: grab }
 svg.offering { cursor: pointer }
 
+/* Only Tab gives this the focus, so that the arrows still step after a click on the picture. */
+.keys { position: absolute; inset: 0; border-radius: inherit; pointer-events: none }
+.keys:focus-visible { outline: 3px solid var(--chalk); outline-offset: -6px }
+.sight { stroke: var(--chalk); stroke-width: 2 }
+
 /* The buttons sit in this box's bottom corner, which keeps them clear of the axis. */
 .zoom { position: absolute; inset: 3.25rem 0 auto }
 .zoom :global(button) { border: 1px solid #3d4280; background: var(--night); color: var(--chalk) }

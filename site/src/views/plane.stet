@@ -10,14 +10,25 @@ import ./tiles { Axis, Domain, Tiles }
 
 const axis_height = 30.0
 
+// An arrow key moves this share of gestures' usual step, which would jump over the smaller tiles.
+const key_stride = 0.25
+
 // The tiled half-plane, with its children drawn on top. It can be dragged sideways and zoomed.
 // Given a `reduced` form, it marks that class in every tile, and a click picks the form there.
+// For the keys, a sight in the middle column stands in for the pointer.
 pub view Plane(label: Str, reduced: Form? = none, on.pick: Form, children: view()) {
   var hovered: Pixel? = none
   var pointers = gestures.Pointers.new()
+  var has_focus = false
+  var sight_depth = 0.5  // This is a share of the picture's height, from its top.
   live viewport = camera.viewport
   live tiles = visible_tiles(@viewport)
-  live offer = offer_at(@viewport, @hovered, reduced)
+  live sight: Pixel? = if @has_focus {
+    Pixel { x: @viewport.frame.width / 2.0, y: @sight_depth * @viewport.frame.height }
+  } else {
+    none
+  }
+  live offer = offer_at(@viewport, if @hovered is none { @sight } else { @hovered }, reduced)
 
   // A mark that a tap left would otherwise linger over the next form's picture.
   task unmark {
@@ -63,6 +74,26 @@ pub view Plane(label: Str, reduced: Form? = none, on.pick: Form, children: view(
     camera.move_by_hand(@viewport.frame.width / 2.0, 0.0, factor)
   }
 
+  fn press_key(event: KeyEvent) {
+    if event.key == "Enter" {
+      if @offer is some((_, some(form))) { on.pick(form) }
+      return
+    }
+
+    frame = @viewport.frame
+    motion = gestures.key(event, frame.width, frame.height) else return
+
+    // Here the arrows don't scroll the page, or step through the reduction.
+    event.prevent_default()
+    event.stop_propagation()
+    @hovered = none
+    if motion.scale != 1.0 { return zoom(motion.scale) }
+
+    // The axis stays at the bottom, so up and down move the sight and not the picture.
+    @sight_depth = (@sight_depth - key_stride * motion.dy / frame.height).clamp(0.05, 0.95)
+    if motion.dx != 0.0 { camera.move_by_hand(motion.x, key_stride * motion.dx, 1.0) }
+  }
+
   <div class="plane dark">
     <svg
       id="plane"
@@ -85,8 +116,27 @@ pub view Plane(label: Str, reduced: Form? = none, on.pick: Form, children: view(
         <Orbit viewport={@viewport} tiles={@tiles} reduced={form}/>
       }
       children()
-      if @offer is some((tile, form)) { <Offer viewport={@viewport} tile={tile} form={form}/> }
+      if @offer is some((tile, form)) {
+        <Offer
+          viewport={@viewport}
+          tile={tile}
+          form={form}
+          verb={if @hovered is none { "Enter" } else { "Click" }}
+        />
+      }
+      if reduced is not none and @sight is some(at) {
+        <path class="sight" transform="translate({at.x} {at.y})" d="M-9 0h18M0 -9v18"/>
+      }
     </svg>
+    <div
+      class="keys"
+      role="application"
+      aria-label="Move around the picture with the arrow keys"
+      tabindex="0"
+      on.focus={@has_focus = true}
+      on.blur={@has_focus = false}
+      on.keydown={press_key(event)}
+    ></div>
     <div class="zoom">
       <buttons.Buttons can_zoom_in={true} can_zoom_out={true} on.zoom={zoom(value)}/>
     </div>
