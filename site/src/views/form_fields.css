@@ -13,6 +13,11 @@ fieldset { display: grid; gap: 0.6rem; min-width: 0; margin: 0; padding: 0; bord
 .polynomial:has(.long) { grid-template-columns: auto minmax(0, 1fr) auto }
 .polynomial:has(.long) input { grid-column: 2 }
 
+@media (max-width: 359px) {
+  .polynomial:has(.medium) { grid-template-columns: auto minmax(0, 1fr) auto }
+  .polynomial:has(.medium) input { grid-column: 2 }
+}
+
 input { width: 100%; min-width: 0; padding-inline: 0.2rem; font: inherit; text-align: center }
 
 .name {

@@ -39,6 +39,7 @@ view Coefficient(label: Str, text: Text, on.enter: Text) {
     aria-label={label}
     autocomplete="off"
     placeholder={label.first_bytes(1)}
+    class.medium={text.size > 3}
     class.long={text.size > 5}
     value={text}
     on.input={on.enter(value)}

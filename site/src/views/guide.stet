@@ -31,7 +31,9 @@ pub view Guide() {
         "In Reduce, click a tile to start from there. In Compare, a click places g. Drag the "
         "picture sideways, and pinch or Ctrl-scroll to zoom. "
         <kbd>"←"</kbd>" and "<kbd>"→"</kbd>" step, and "<kbd>"P"</kbd>" plays. "
-        "Or Tab to the picture, where the arrows move around and "<kbd>"Enter"</kbd>" picks a tile. "
+        "Or Tab to the picture, where the arrows move around and "
+        <kbd>"Enter"</kbd>
+        " picks a tile. "
         "To share your forms, copy the page's address."
       </p>
     </div>

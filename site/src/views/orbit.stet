@@ -25,7 +25,9 @@ pub fn dots(viewport: Viewport, points: [Point]) -> Text {
 // The tile under the pointer or the sight. It has no form if that would be past the limit.
 pub view Offer(viewport: Viewport, tile: Tile, form: Form?, verb: Str) {
   <path class="offered-tile" d={tile.outline(viewport)}/>
-  if form is some(offered) { <path class="offered-root" d={dots(viewport, [root_of(offered)])}/> }
+  if form is some(offered) {
+    <path class="offered-root" d={dots(viewport, [root_of(offered)])}/>
+  }
   <text id="offer" class="outlined" x="16" y="28">
     match form {
       some(offered) => "{verb} for {notation.triple(offered)}"

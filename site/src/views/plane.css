@@ -1,4 +1,5 @@
-.plane { position: relative; overflow: hidden; border-radius: 0.9rem; background: var(--night) }
+/* The buttons get a strip above the picture, where they can't cover a caption. */
+.plane { position: relative; overflow: hidden; padding-top: 3.25rem; border-radius: 0.9rem; background: var(--night) }
 
 /* The picture only moves sideways, so a finger that goes up or down still scrolls the page. */
 svg { display: block; width: 100%; user-select: none; touch-action: pan-y; cursor: grab }
@@ -9,7 +10,7 @@ svg.offering { cursor: pointer }
 .keys:focus-visible { outline: 3px solid var(--chalk); outline-offset: -6px }
 .sight { stroke: var(--chalk); stroke-width: 2 }
 
-/* The buttons sit in this box's bottom corner, which keeps them clear of the axis. */
+/* The buttons sit in this box's bottom corner, which is the end of the strip. */
 .zoom { position: absolute; inset: 3.25rem 0 auto }
 .zoom :global(button) { border: 1px solid #3d4280; background: var(--night); color: var(--chalk) }
 .zoom :global(button:hover) { border-color: var(--chalk) }

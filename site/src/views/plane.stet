@@ -8,7 +8,7 @@ import ../state/camera
 import ./orbit { Offer, Orbit }
 import ./tiles { Axis, Domain, Tiles }
 
-const axis_height = 30.0
+pub const axis_height = 30.0
 
 // An arrow key moves this share of gestures' usual step, which would jump over the smaller tiles.
 const key_stride = 0.25
@@ -28,6 +28,7 @@ pub view Plane(label: Str, reduced: Form? = none, on.pick: Form, children: view(
   } else {
     none
   }
+
   live offer = offer_at(@viewport, if @hovered is none { @sight } else { @hovered }, reduced)
 
   // A mark that a tap left would otherwise linger over the next form's picture.

@@ -5,9 +5,14 @@ import ../rules/reduction { Reduction }
 import ../state/camera
 import ../state/playback
 import ../text/notation
+import ./plane { axis_height }
 
 // This is about the width of a digit in a caption.
 const character_width = 9.0
+
+// A caption takes about this much room above its baseline, and below it.
+const ascent = 20.0
+const descent = 8.0
 
 // The hops of a form's root, with the root itself wherever it has got to.
 pub view Route(name: Literal, reduction: Reduction) {
@@ -42,11 +47,14 @@ pub view Route(name: Literal, reduction: Reduction) {
   </g>
 }
 
-// A root, with a caption that slides left to stay in the picture.
+// A root, with a caption that slides to stay in the picture.
 pub view Marker(name: Literal, point: Point, caption: Str) {
   live pixel = camera.viewport.pixel(point)
   live room = camera.viewport.frame.width - @pixel.x
   live caption_x = min(14.0, @room - character_width * F64(caption.char_count() + 1))
+  live floor = camera.viewport.frame.height + axis_height - descent
+  live caption_y =
+    min(max(if name == "g" { 29.0 } else { -19.0 }, ascent - @pixel.y), @floor - @pixel.y)
 
   if camera.viewport.shows(point) {
     <g
@@ -56,9 +64,7 @@ pub view Marker(name: Literal, point: Point, caption: Str) {
       <circle class="halo" r="17"/>
       <circle class="disc" r="11"/>
       <text class="letter" y="4">{name}</text>
-      <text class="caption outlined" x={@caption_x} y={if name == "g" { 29 } else { -19 }}>
-        {caption}
-      </text>
+      <text class="caption outlined" x={@caption_x} y={@caption_y}>{caption}</text>
     </g>
   }
 }
