@@ -1,6 +1,6 @@
 // The images of the fundamental domain under the modular group, which tile the half-plane.
 import ../rules/form { Form, carries }
-import ../rules/matrix { Matrix }
+import ../rules/matrix { Matrix, has_rows }
 import ./geodesic { arch_through, path_through }
 import ./point { Point }
 import ./viewport { Pixel, Viewport }
@@ -18,6 +18,9 @@ pub type Tile { pub readonly matrix: Matrix }
 
 // A matrix and its negative give the same tile, so this picks one of the two.
 pub fn Tile.new(matrix: Matrix) -> Tile {
+  claim result.matrix == matrix
+    or has_rows(result.matrix, (-matrix.p, -matrix.q), (-matrix.r, -matrix.s))
+
   Tile { matrix: if (matrix.r, matrix.s) < (0, 0) { matrix.negated() } else { matrix } }
 }
 

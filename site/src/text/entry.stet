@@ -8,6 +8,8 @@ pub data Entry { a: Text, b: Text, c: Text }
 pub type Reading<T> = valid(T) | invalid(Text)
 
 pub fn Reading.value(take self) -> T? {
+  claim (result is none) == (self is :invalid(_))
+
   :valid(value) = take self else return none
   value
 }
@@ -99,6 +101,19 @@ pub proof fn decimal_reads_back(n: Int) {
   text = "{n}"
   prove every byte in text.bytes { byte == '-' or byte.is_digit() }
   ascii_has_no_printed_minus(text.bytes)
+}
+
+// The page prints this minus, so it comes with any figure that's copied from there. If it were
+// dropped, the page would study the mirror image of the form that was meant.
+pub proof fn printed_minus_reads_back(n: Int) {
+  require 1 <= n <= Int.max_value()
+
+  claim whole_number("−{n}") == -n
+
+  text = "{n}"
+  prove every byte in text.bytes { byte.is_digit() }
+  ascii_has_no_printed_minus(text.bytes)
+  decimal_reads_back(-n)
 }
 
 proof fn ascii_has_no_printed_minus(bytes: [u8]) {

@@ -32,3 +32,10 @@ test "the least Int is refused in every field" {
   expect problem("1", least, "1").contains("indefinite")
   expect read_discriminant(least) is :invalid(message) and message.contains("only down to")
 }
+
+test "spaces, a plus and leading zeros don't change a number" (size: u32, zeros: u8) {
+  digits = "{"0".repeat(zeros)}{size}"
+  for (sign, factor) in [("", 1), ("+", 1), ("-", -1), ("−", -1)] {
+    expect whole_number(" {sign}{digits} ") == factor * Int(size)
+  }
+}
