@@ -2,19 +2,26 @@
 
 Enter a positive definite form ax² + bxy + cy², and watch Gauss reduction shift and flip it while its root hops through the tiled upper half-plane into the fundamental domain.
 
-- **Reduce** plays the moves, says why each is made, and shows the accumulated matrix at every step. Click any tile to start from the equivalent form there. For a root that's too deep to see, the camera zooms in and follows it.
+- **Reduce** plays the moves, says why each is made, and shows the accumulated matrix at every step. Click a tile to start from the equivalent form there. For a root that's too deep to see, the camera zooms in and follows it.
 - **Compare** reduces two forms together. It gives a matrix from one to the other, or says why there's none.
-- **All reduced forms** lists and plots those of a discriminant, with the class number.
+- **All reduced forms** lists and plots those of a discriminant, with the class number. A long list's picture opens on its lower roots, and Show all fits the rest.
 
-← and → step, and P plays. Drag the picture sideways, and pinch or Ctrl-scroll to zoom. The address holds your forms, so it can be shared. If your device asks for reduced motion, the root and the camera cut from place to place.
+← and → step, and P plays. Drag the picture sideways, and pinch or Ctrl-scroll to zoom. Or Tab to the picture, where the arrows move around, +, − and 0 zoom, and Enter picks a tile. The address holds your forms, so it can be shared. If your device asks for reduced motion, the root and the camera cut from place to place.
 
-The page has no server. It's written in Stet, whose pages are experimental, and it has only been tried in Chromium.
+The page has no server of its own, and any static host will do. It doesn't run when it's opened as a file. It's written in Stet, whose pages are experimental, and it has only been tried in Chromium.
 
     stet run --watch    # serves it locally, and needs Node 22.15 or later
     stet test           # runs the tests, some of them in Chromium
     stet test --scripts # also tries Ctrl-scroll, and needs Python 3.10 and Chromium on the PATH
     stet prove          # proves the claims
-    stet release        # writes the site to site/dist, which works from any folder
+    stet release        # writes the site to site/dist, which works from any folder of a host
+
+## Questions for the owner
+
+1. **Are the limits high enough?** The brief has none. A form as modest as (2000, 1, 2000) can be reduced and compared, but its list is refused, since D is below −10,000,000. The longest list takes about 0.1 s on a desktop, and the time grows with |D|, so ten times the limit would mean a pause of about a second. Coefficients past 1,000,000,000 would need wider integers and new bounds in the proofs.
+2. **Should Back undo a change of form?** A click on a tile, an example or Scramble replaces a typed form for good, and any change to f drops a typed discriminant. Each could be a step in the browser's history, but Back would then take several presses to leave the page.
+3. **Should a garbled link say so?** One such as `?f=1,1,6` opens on the usual form without a word. It could leave the fields empty, with a sentence.
+4. **Does "no server" mean that it should open from a file,** as from a memory stick? Stet's pages can't, so today it needs a host or `stet run`.
 
 ## What the brief left open
 
@@ -22,7 +29,7 @@ The page has no server. It's written in Stet, whose pages are experimental, and 
 - **Equivalent** means properly equivalent, by a matrix of determinant 1. So (2, 1, 3) and (2, −1, 3) are not equivalent, and the page says that only determinant −1 joins them.
 - **A matrix** with rows (p, q) and (r, s) carries f to f(px + qy, rx + sy).
 - **The list** includes imprimitive forms, marked with their common factor. The class number counts only the primitive ones.
-- **Limits.** a and c go up to 1,000,000,000, which keeps the arithmetic exact and the root drawable. A list goes down to D = −10,000,000, past which the search would hold up the page. Anything larger is refused with a sentence.
+- **Limits.** a and c go up to 1,000,000,000, which keeps the arithmetic exact and the root drawable. A list goes down to D = −10,000,000, past which the search would hold up the page. Anything larger is refused with a sentence, whether it's typed or is a tile's form. Scramble leaves out a move that would pass the limit.
 
 ## The rules, and how they're checked
 
@@ -30,7 +37,7 @@ These are proved for every form within the limits. The files are in site/src.
 
 | Rule | Where |
 |-|-|
-| Three integers are accepted exactly when they give a positive definite form. A discriminant is accepted exactly when it's negative, and 0 or 1 modulo 4. A number that's written the usual way, such as `-67`, is read exactly, and no text crashes the reader. | rules/form.stet, text/entry.stet |
+| Three integers are accepted exactly when they give a positive definite form. A discriminant is accepted exactly when it's negative, and 0 or 1 modulo 4. A number that's written the usual way, such as `67`, `-67` or `−67`, is read exactly, and no text crashes the reader. | rules/form.stet, text/entry.stet |
 | Every matrix has determinant 1. | rules/matrix.stet |
 | At every step the discriminant, b² − 4ac, is the starting form's, and the accumulated matrix carries the starting form exactly to the current one. | rules/form.stet, rules/reduction.stet |
 | The first matrix is the identity. Each later one is the one before times its move, on the right. A shift replaces x by x + ky, and a flip replaces (x, y) by (−y, x). | rules/reduction.stet |
@@ -47,18 +54,20 @@ These are proved for every form within the limits. The files are in site/src.
 
 **Only tested:**
 
-- Reading spaces, a plus, a printed minus or an overlong number, refusing other notations, and which sentence a refusal gets.
+- Reading spaces, a plus, leading zeros or an overlong number, refusing other notations, and which sentence a refusal gets.
 - Writing out forms, matrices and explanations, and the notes beside the list.
 - That the page shows what the rules work out. Page tests read back its figures, lists and drawings, and compare them with answers worked separately. That includes figures past 2⁵³, the list's later pages, and sorting it by each column.
 - Finding the tiles in view and the one under the pointer, and drawing each in its shade.
 - The rest of the picture, the playback, the camera and the address. The picture uses floats, and no verdict depends on it. It leaves out tiles that are thinner than about a pixel.
-- Dragging, pinching, the wheel and the reduced-motion setting, with simulated input in Chromium.
+- That a reload keeps whatever was typed, and that Whole route keeps the root in view through every hop.
+- That fields, captions and a tile's offer show in full, at a few widths from 320 pixels up. That depends on the device's fonts.
+- Dragging, pinching, the wheel, the keys and the reduced-motion setting, with simulated input in Chromium.
 
 **Checked at run time.** In the picture, the notation and the views, a sum or an index that the compiler can't prove safe is checked as it runs, so it can't silently go wrong.
 
 ## The code
 
-In site/src, rules/ is the exact arithmetic and its proofs, geometry/ is the half-plane in floats, text/ reads and writes the notation, state/ has the page's vars, and views/ draws them.
+In site/src, rules/ is the exact arithmetic and its proofs, geometry/ is the half-plane in floats, text/ reads and writes the notation and links, state/ has the page's vars, and views/ draws them.
 
 It uses Stet's look, tabs, shortcuts, icons, data_table, gestures and zoomable's buttons. Two parts were left:
 
