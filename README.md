@@ -16,13 +16,6 @@ The page has no server of its own, and any static host will do. It doesn't run w
     stet prove          # proves the claims
     stet release        # writes the site to site/dist, which works from any folder of a host
 
-## Questions for the owner
-
-1. **Are the limits high enough?** The brief has none. A form as modest as (2000, 1, 2000) can be reduced and compared, but its list is refused, since D is below −10,000,000. The longest list takes about 0.1 s on a desktop, and the time grows with |D|, so ten times the limit would mean a pause of about a second. Coefficients past 1,000,000,000 would need wider integers and new bounds in the proofs.
-2. **Should Back undo a change of form?** A click on a tile, an example or Scramble replaces a typed form for good, and any change to f drops a typed discriminant. Each could be a step in the browser's history, but Back would then take several presses to leave the page.
-3. **Should a garbled link say so?** One such as `?f=1,1,6` opens on the usual form without a word. It could leave the fields empty, with a sentence.
-4. **Does "no server" mean that it should open from a file,** as from a memory stick? Stet's pages can't, so today it needs a host or `stet run`.
-
 ## What the brief left open
 
 - **Reduced** means |b| ≤ a ≤ c, with b ≥ 0 if |b| = a or a = c. The root is (−b + √D) / 2a, so the domain keeps the left half of its boundary.
@@ -30,6 +23,10 @@ The page has no server of its own, and any static host will do. It doesn't run w
 - **A matrix** with rows (p, q) and (r, s) carries f to f(px + qy, rx + sy).
 - **The list** includes imprimitive forms, marked with their common factor. The class number counts only the primitive ones.
 - **Limits.** a and c go up to 1,000,000,000, which keeps the arithmetic exact and the root drawable. A list goes down to D = −10,000,000, past which the search would hold up the page. Anything larger is refused with a sentence, whether it's typed or is a tile's form. Scramble leaves out a move that would pass the limit.
+- **No server** means a static host. The page needn't open from a file.
+- **A minus** can be a hyphen, the printed − or an en dash, at the start of any field. Commas and other notations are refused.
+- **A garbled link** gives f or g, but not as three fields. That form's fields open empty, with a sentence, and nothing is worked out for it. It stays so, even after a reload, until it's typed in or replaced. The rest of the link still counts. A form that's left out opens as the usual one, and an unknown topic as Reduce.
+- **The browser's Back** undoes a pick of a tile, an example, Scramble f, Same as f, Use as f or Compare with f. Each is one step in the history, if it changes what's in the fields of f, g or the discriminant. Back restores the tab and those fields exactly, with the reduction paused at step 0, and Forward redoes the change. Typing, stepping, playing, zooming and choosing a tab add no step. Changing f makes the list follow f.
 
 ## The rules, and how they're checked
 
