@@ -14,6 +14,10 @@ pub fn enter(tab: BrowserTab, name: Str, a: Int, b: Int, c: Int) {
   tab.type("c of {name}", "{c}")
 }
 
+pub fn fields_of(tab: BrowserTab, name: Str) -> List<Text> {
+  ["a", "b", "c"].map(letter => tab.value("{letter} of {name}"))
+}
+
 pub fn text_of(tab: BrowserTab, selector: Str) -> Text { tab.texts(css(selector)).join(" ") }
 
 fn number(text: Str?) -> F64 { text?.to_float() else panic("expected a number") }
