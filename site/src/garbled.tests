@@ -28,3 +28,45 @@ test "a garbled f has no steps" {
   expect fields_of(tab, "f") == ["", "", ""] and text_of(tab, ".alert") == sentence("f")
   expect tab.count(css("#polynomial, .chain, .marker")) == 0
 }
+
+// Checks a form against the fields that its link gave, which are none if it was left out.
+fn expect_as_given(tab: BrowserTab, name: Str, given: List<Text>?, usual: List<Text>) {
+  fields = given else usual
+  is_garbled = fields.size != 3
+  shown: List<Text> = if is_garbled { ["", "", ""] } else { fields }
+  expect fields_of(tab, name) == shown
+  expect tab.is_visible(sentence(name)) == is_garbled
+  if is_garbled {
+    expect tab.count(css(".chain.form-{name}, .marker.form-{name}, #verdict")) == 0
+  }
+}
+
+fn given_in(link: Str, name: Str) -> List<Text>? {
+  pair = try link.split('&').list().first_where(part => part.cut('=').0 == name)
+  (pair.cut('=').1 else "").split('_').list().map(field => Text(field))
+}
+
+test "wherever a link is cut, each form is the one that it gave or is said to be garbled" {
+  set_time_limit(120s)
+  forms = each("&f=31_24_5&g=2_-1_3_7", "&g=4_3_2&f=1,1_6_2_9")
+  link = "/?topic=compare{forms.first_bytes(each(0..=21))}"
+  tab = open(link)
+  for _ in 0..2 {
+    expect_as_given(tab, "f", given_in(link, "f"), ["24", "-67", "47"])
+    expect_as_given(tab, "g", given_in(link, "g"), ["9", "25", "18"])
+    wait(2s)
+    tab.reload()
+  }
+}
+
+test "a garbled form's sentence goes when that form is typed in or replaced, and only then" {
+  tab = open("/?topic=compare&f=7&g=8")
+  tab.type("b of g", "1")
+  expect tab.texts(css(".alert")) == [sentence("f"), "Enter a whole number for a."]
+  tab.type("b of g", "")
+  wait(2s)
+  tab.reload()
+  expect tab.texts(css(".alert")) == [sentence("f"), "Enter a whole number for a."]
+  tab.click("Same class")
+  expect tab.count(css(".alert")) == 0
+}
