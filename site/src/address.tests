@@ -23,8 +23,8 @@ test "a link to a form that isn't positive definite says so" {
   expect open("/?f=1_5_1").has_text(css(".alert"), "indefinite")
 }
 
-test "a garbled link opens the usual page" {
-  expect text_of(open("/?topic=none&f=7"), "#polynomial") == "24x² − 67xy + 47y²"
+test "an unknown topic opens as Reduce, and a form that's left out as the usual one" {
+  expect text_of(open("/?topic=none"), "#polynomial, .alert") == "24x² − 67xy + 47y²"
 }
 
 test "a reload keeps a form that has an underscore in a field" {

@@ -53,7 +53,7 @@ view Page() {
     </header>
     <tabs.Panel id="topics" class="workspace">
       <div class="panel stack">
-        <FormFields name="f" entry={study.first_entry} on.enter={study.enter_first(value)}/>
+        <FormFields name="f" input={study.first_input} on.enter={study.enter_first(value)}/>
         match study.topic {
           :reduce => <ReducePanel/>
           :compare => <ComparePanel/>

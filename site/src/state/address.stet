@@ -1,22 +1,26 @@
 // Keeps what is being studied in the page's address, so that a reload or a link brings it back.
 import router
 
+import ../rules/form { Form }
 import ../text/entry { Entry }
-import ../text/link { joined, parted }
+import ../text/link { Input, joined, parted }
 import ./census
 import ./study { Topic }
 
 // A link's numbers go into the fields as they are, where they're checked as if they'd been typed.
-pub fn entry(name: Str) -> Entry? { parted(try router.query(name)) }
+pub fn input(name: Str, usual: Form) -> Input<Entry> {
+  word = router.query(name) else return :legible(Entry.showing(usual))
+  parted(word)
+}
 
 pub fn topic() -> Topic? { Topic.from_name(try router.query("topic")) }
 
 pub fn discriminant() -> Text? { router.query("d") }
 
 task keep_up {
-  restart on study.topic, study.first_entry, study.second_entry, census.typed
+  restart on study.topic, study.first_input, study.second_input, census.typed
 
-  (name, f, g) = (study.topic.name, joined(study.first_entry), joined(study.second_entry))
+  (name, f, g) = (study.topic.name, joined(study.first_input), joined(study.second_input))
   if census.typed is some(d) {
     router.replace("?topic={name}&f={f}&g={g}&d={d}")
   } else {

@@ -3,6 +3,7 @@ import ../rules/form { Form }
 import ../rules/matrix { Matrix }
 import ../rules/reduction { Reduction, reduce }
 import ../text/entry { Entry }
+import ../text/link { fields }
 import ./address
 import ./camera
 import ./census
@@ -18,12 +19,12 @@ pub const opening_form = Form { a: 24, b: -67, c: 47 }
 pub const opening_rival = Form { a: 9, b: 25, c: 18 }
 
 pub var topic = address.topic() else Topic.reduce
-pub var first_entry = address.entry("f") else Entry.showing(opening_form)
-pub var second_entry = address.entry("g") else Entry.showing(opening_rival)
+pub var first_input = address.input("f", opening_form)
+pub var second_input = address.input("g", opening_rival)
 
 // Each is none while its entry is wrong, so that no result is ever shown for an earlier form.
-pub live first = @first_entry.read().value().map(form => reduce(form))
-pub live second = @second_entry.read().value().map(form => reduce(form))
+pub live first = fields(@first_input).read().value().map(form => reduce(form))
+pub live second = fields(@second_input).read().value().map(form => reduce(form))
 
 pub live first_reduced = @first?.end().form
 
@@ -43,14 +44,14 @@ pub fn open(next: Topic) {
 pub fn enter_first(entry: Entry) {
   start_over()
   census.enter(none)
-  @first_entry = entry
+  @first_input = :legible(entry)
 }
 
 pub fn show_first(form: Form) { enter_first(Entry.showing(form)) }
 
 pub fn enter_second(entry: Entry) {
   start_over()
-  @second_entry = entry
+  @second_input = :legible(entry)
 }
 
 pub fn show_second(form: Form) { enter_second(Entry.showing(form)) }

@@ -1,11 +1,24 @@
 // Writes a form's three fields as one word for the page's address, and reads them back.
 import ./entry { Entry }
 
-pub fn joined(typed: Entry) -> Text { "{escaped(typed.a)}_{escaped(typed.b)}_{escaped(typed.c)}" }
+// What was typed, or came in a link. A garbled word is kept, so that a reload finds it again.
+pub type Input<T> = legible(T) | garbled(word: Text)
 
-pub fn parted(word: Str) -> Entry? {
-  [a, b, c] = word.split('_').list() else return none
-  Entry { a: unescaped(a), b: unescaped(b), c: unescaped(c) }
+pub fn fields(input: Input<Entry>) -> Entry {
+  :legible(entry) = input else return Entry { a: "", b: "", c: "" }
+  entry
+}
+
+pub fn joined(input: Input<Entry>) -> Text {
+  match input {
+    :legible(typed) => "{escaped(typed.a)}_{escaped(typed.b)}_{escaped(typed.c)}"
+    :garbled(word) => word
+  }
+}
+
+pub fn parted(word: Str) -> Input<Entry> {
+  [a, b, c] = word.split('_').list() else return :garbled(word)
+  :legible(Entry { a: unescaped(a), b: unescaped(b), c: unescaped(c) })
 }
 
 // An underscore separates the fields, so one that was typed has to be written another way.

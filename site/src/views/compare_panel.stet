@@ -25,7 +25,7 @@ pub view ComparePanel() {
     study.show_second(example.g)
   }
 
-  <FormFields name="g" entry={study.second_entry} on.enter={study.enter_second(value)}/>
+  <FormFields name="g" input={study.second_input} on.enter={study.enter_second(value)}/>
   <div class="examples" role="group" aria-label="Examples">
     for example in examples {
       <button class="small" on.click={show(example)}>{example.label}</button>

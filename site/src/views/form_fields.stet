@@ -1,8 +1,11 @@
 import ../state/playback
 import ../text/entry { Entry }
+import ../text/link { Input, fields }
 
 // The three coefficients, set in the polynomial that they belong to.
-pub view FormFields(name: Literal, entry: Entry, on.enter: Entry) {
+pub view FormFields(name: Literal, input: Input<Entry>, on.enter: Entry) {
+  live entry = fields(input)
+
   <fieldset
     class="form-{name}"
     aria-label="The form {name}"
@@ -12,24 +15,32 @@ pub view FormFields(name: Literal, entry: Entry, on.enter: Entry) {
       <i class="name">{name}</i>
       <Coefficient
         label="a of {name}"
-        text={entry.a}
-        on.enter={on.enter(Entry { ..entry, a: value })}
+        text={@entry.a}
+        on.enter={on.enter(Entry { ..@entry, a: value })}
       />
       <span><i>"x"</i>"² +"</span>
       <Coefficient
         label="b of {name}"
-        text={entry.b}
-        on.enter={on.enter(Entry { ..entry, b: value })}
+        text={@entry.b}
+        on.enter={on.enter(Entry { ..@entry, b: value })}
       />
       <span><i>"xy"</i>" +"</span>
       <Coefficient
         label="c of {name}"
-        text={entry.c}
-        on.enter={on.enter(Entry { ..entry, c: value })}
+        text={@entry.c}
+        on.enter={on.enter(Entry { ..@entry, c: value })}
       />
       <span><i>"y"</i>"²"</span>
     </div>
-    if entry.read() is :invalid(problem) { <p class="alert warning" role="alert">{problem}</p> }
+    if @entry.read() is :invalid(problem) {
+      <p class="alert warning" role="alert">
+        if input is :garbled(_) {
+          "The form {name} in this link couldn't be read. Enter it again."
+        } else {
+          {problem}
+        }
+      </p>
+    }
   </fieldset>
 }
 
