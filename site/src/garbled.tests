@@ -70,3 +70,24 @@ test "a garbled form's sentence goes when that form is typed in or replaced, and
   tab.click("Same class")
   expect tab.count(css(".alert")) == 0
 }
+
+const discriminant_sentence = "The discriminant in this link couldn't be read. Enter it again."
+
+test "a line break inside a coefficient garbles its form" {
+  tab = open("/?f=2%0A4_-67_47")
+  expect fields_of(tab, "f") == ["", "", ""] and text_of(tab, ".alert") == sentence("f")
+  expect tab.count(css("#polynomial, .chain, .marker")) == 0
+}
+
+test "a line break inside the discriminant garbles it, until it's replaced" {
+  tab = open("/?topic=census&f=2_1_3&d=-2%0A3")
+  for _ in 0..2 {
+    expect tab.value("Discriminant") == "" and text_of(tab, ".alert") == discriminant_sentence
+    expect tab.count(css("#count, .coefficient")) == 0
+    wait(2s)
+    tab.reload()
+  }
+
+  tab.click("Same as f")
+  expect text_of(tab, ".alert, #count, #class-number") == "3 reduced forms h(−23) = 3"
+}
