@@ -91,3 +91,34 @@ test "a line break inside the discriminant garbles it, until it's replaced" {
   tab.click("Same as f")
   expect text_of(tab, ".alert, #count, #class-number") == "3 reduced forms h(−23) = 3"
 }
+
+// Tries a line break before, inside and after a number of three characters. Only inside is it
+// wrong.
+fn broken(number: Str) -> (Text, Bool) {
+  (mark, at) = (each("%0A", "%0D"), each(0..=3))
+  (number[..at] + mark + number[at..], 0 < at < 3)
+}
+
+test "with a line break anywhere in a form, the fields show what was read or are empty" {
+  set_time_limit(120s)
+  var numbers: List<Text> = ["100", "-21", "300"]
+  field = each(0..3)
+  (number, is_inside) = broken(numbers[field])
+  numbers[field] = number
+  tab = open("/?topic=compare&f={numbers.join("_")}&g={numbers.join("_")}")
+  for name in ["f", "g"] {
+    expect fields_of(tab, name).join(" ") == if is_inside { "  " } else { "100 -21 300" }
+    expect tab.is_visible(sentence(name)) == is_inside
+  }
+
+  expect text_of(tab, "#verdict") == if is_inside { "" } else { "Equivalent" }
+}
+
+test "with a line break anywhere in the discriminant, the field shows what was read or is empty" {
+  (number, is_inside) = broken("-47")
+  tab = open("/?topic=census&d={number}")
+  expect (tab.value("Discriminant"), text_of(tab, ".alert, #class-number"))
+    == if is_inside { ("", discriminant_sentence) } else { ("-47", "h(−47) = 5") }
+  tab.type("Discriminant", "-")
+  expect text_of(tab, ".alert") == "Enter a whole number for D."
+}
