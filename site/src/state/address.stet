@@ -3,7 +3,7 @@ import router
 
 import ../rules/form { Form }
 import ../text/entry { Entry }
-import ../text/link { Input, joined, parted }
+import ../text/link { Input, joined, lone_field, parted }
 import ./census
 import ./study { Topic }
 
@@ -15,13 +15,13 @@ pub fn input(name: Str, usual: Form) -> Input<Entry> {
 
 pub fn topic() -> Topic? { Topic.from_name(try router.query("topic")) }
 
-pub fn discriminant() -> Text? { router.query("d") }
+pub fn discriminant() -> Input<Text>? { lone_field(try router.query("d")) }
 
 task keep_up {
   restart on study.topic, study.first_input, study.second_input, census.typed
 
   (name, f, g) = (study.topic.name, joined(study.first_input), joined(study.second_input))
-  if census.typed is some(d) {
+  if census.typed is some(:legible(d) | :garbled(d)) {
     router.replace("?topic={name}&f={f}&g={g}&d={d}")
   } else {
     router.replace("?topic={name}&f={f}&g={g}")

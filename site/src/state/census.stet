@@ -2,6 +2,7 @@
 import ../rules/classes { reduced_forms }
 import ../rules/form { Form }
 import ../text/entry { read_discriminant }
+import ../text/link { Input }
 import ./address
 import ./camera
 import ./study
@@ -11,7 +12,13 @@ pub var typed = address.discriminant()
 pub var picked: Form? = none
 
 pub live own_discriminant = study.first?.start.discriminant()
-pub live text = @typed else @own_discriminant.map(discriminant => "{discriminant}") else ""
+
+pub live text: Text = match @typed {
+  some(:legible(number)) => number
+  some(:garbled(_)) => ""
+  none => @own_discriminant.map(discriminant => "{discriminant}") else ""
+}
+
 pub live reading = read_discriminant(@text)
 pub live discriminant = @reading.value()
 pub live forms = @discriminant.map(listed => reduced_forms(listed)) else []
@@ -26,7 +33,7 @@ pub live own_form: Form? = if study.first_reduced is some(form) and @forms.has(f
 // With none, the list goes back to f's discriminant.
 pub fn enter(next: Text?) {
   camera.choose(none)
-  (@typed, @picked) = (next, none)
+  (@typed, @picked) = (next.map(number => Input.legible(number)), none)
 }
 
 // Picking the same form again lets it go.

@@ -1,7 +1,16 @@
 expect joined(:legible(Entry { a: "24", b: "-67", c: "47" })) == "24_-67_47"
 
-test "any three fields read back" (typed: Entry) {
-  expect parted(joined(:legible(typed))) == :legible(typed)
+test "any three fields read back, unless one has a line break inside it" (typed: Entry) {
+  word = joined(:legible(typed))
+  is_whole =
+    [typed.a, typed.b, typed.c].all(field => field.trim().replace("\r", "\n").lines().size <= 1)
+
+  expect parted(word) == if is_whole { :legible(typed) } else { :garbled(word) }
+}
+
+test "a reload reads any word as it was first read" (pieces: List<Text>) {
+  input = parted(pieces.join("_"))
+  expect parted(joined(input)) == input
 }
 
 test "text that looks like a separator or an escape reads back" {

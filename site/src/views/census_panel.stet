@@ -15,7 +15,15 @@ pub view CensusPanel() {
       on.input={census.enter(value)}
     />
   </label>
-  if census.reading is :invalid(problem) { <p class="alert warning" role="alert">{problem}</p> }
+  if census.reading is :invalid(problem) {
+    <p class="alert warning" role="alert">
+      if census.typed is some(:garbled(_)) {
+        "The discriminant in this link couldn't be read. Enter it again."
+      } else {
+        {problem}
+      }
+    </p>
+  }
   <div class="examples" role="group" aria-label="Examples">
     <button class="small" disabled={study.first is none} on.click={census.enter(none)}>
       "Same as f"
