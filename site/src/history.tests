@@ -38,6 +38,11 @@ test "one Back undoes Use as f, with its tab and the typed discriminant" {
   expect text_of(tab, "#class-number") == "h(−47) = 5"
 }
 
+test "the guide tells of both Backs" {
+  guide = text_of(open(), "footer")
+  expect guide.contains("the browser's Back undoes") and guide.contains("own Back only steps")
+}
+
 // Another page comes before this one, so that a Back too many can be seen.
 fn open_after_another(query: Str) -> BrowserTab {
   tab = open("/?f=1_0_163")

@@ -1,4 +1,5 @@
-// Keeps what is being studied in the page's address, so that a reload or a link brings it back.
+// Keeps what is being studied in the page's address, so that a reload, a link or the browser's Back
+// brings it back.
 import router
 
 import ../rules/form { Form }
@@ -13,17 +14,43 @@ pub fn input(name: Str, usual: Form) -> Input<Entry> {
   parted(word)
 }
 
-pub fn topic() -> Topic? { Topic.from_name(try router.query("topic")) }
+pub fn topic() -> Topic { Topic.from_name(router.query("topic") else "") else :reduce }
 
 pub fn discriminant() -> Input<Text>? { lone_field(try router.query("d")) }
+
+// Makes a change that the browser's Back undoes. One that leaves the fields alone adds no step.
+pub fn as_step(change: fn()) {
+  (departure, before) = (link(), contents())
+  change()
+  if contents() == before { return }
+
+  // `keep_up` may not have run since the last key.
+  router.replace(departure)
+  router.step(link())
+}
 
 task keep_up {
   restart on study.topic, study.first_input, study.second_input, census.typed
 
+  router.replace(link())
+}
+
+task follow_history {
+  loop {
+    await Window.wait_for(["popstate"])
+    study.restore()
+  }
+}
+
+fn contents() -> (Input<Entry>, Input<Entry>, Text) {
+  (study.first_input, study.second_input, census.text)
+}
+
+fn link() -> Href {
   (name, f, g) = (study.topic.name, joined(study.first_input), joined(study.second_input))
   if census.typed is some(:legible(d) | :garbled(d)) {
-    router.replace("?topic={name}&f={f}&g={g}&d={d}")
+    "?topic={name}&f={f}&g={g}&d={d}"
   } else {
-    router.replace("?topic={name}&f={f}&g={g}")
+    "?topic={name}&f={f}&g={g}"
   }
 }

@@ -36,6 +36,11 @@ pub fn enter(next: Text?) {
   (@typed, @picked) = (next.map(number => Input.legible(number)), none)
 }
 
+// This is `enter` for a click, which the browser's Back undoes.
+pub fn show(next: Text?) { address.as_step(() => enter(next)) }
+
+pub fn restore() { (@typed, @picked) = (address.discriminant(), none) }
+
 // Picking the same form again lets it go.
 pub fn pick(form: Form) {
   camera.choose(none)

@@ -18,7 +18,7 @@ pub table Topic | label: Str {
 pub const opening_form = Form { a: 24, b: -67, c: 47 }
 pub const opening_rival = Form { a: 9, b: 25, c: 18 }
 
-pub var topic = address.topic() else Topic.reduce
+pub var topic = address.topic()
 pub var first_input = address.input("f", opening_form)
 pub var second_input = address.input("g", opening_rival)
 
@@ -47,14 +47,42 @@ pub fn enter_first(entry: Entry) {
   @first_input = :legible(entry)
 }
 
-pub fn show_first(form: Form) { enter_first(Entry.showing(form)) }
-
 pub fn enter_second(entry: Entry) {
   start_over()
   @second_input = :legible(entry)
 }
 
-pub fn show_second(form: Form) { enter_second(Entry.showing(form)) }
+// These three are for clicks, each of which the browser's Back undoes as a whole. A form that's
+// picked from the list opens the tab where it's studied.
+pub fn show_first(form: Form) {
+  address.as_step(() => {
+    enter_first(Entry.showing(form))
+    open(:reduce)
+  })
+}
+
+pub fn show_second(form: Form) {
+  address.as_step(() => {
+    enter_second(Entry.showing(form))
+    open(:compare)
+  })
+}
+
+pub fn show_both(f: Form, g: Form) {
+  address.as_step(() => {
+    enter_first(Entry.showing(f))
+    enter_second(Entry.showing(g))
+  })
+}
+
+// Takes up whatever the address now holds.
+pub fn restore() {
+  start_over()
+  census.restore()
+  @topic = address.topic()
+  @first_input = address.input("f", opening_form)
+  @second_input = address.input("g", opening_rival)
+}
 
 // Replaces f by a random form of the same class.
 pub fn scramble() {

@@ -25,11 +25,11 @@ pub view CensusPanel() {
     </p>
   }
   <div class="examples" role="group" aria-label="Examples">
-    <button class="small" disabled={study.first is none} on.click={census.enter(none)}>
+    <button class="small" disabled={study.first is none} on.click={census.show(none)}>
       "Same as f"
     </button>
     for example in examples {
-      <button class="small" on.click={census.enter("{example}")}>
+      <button class="small" on.click={census.show("{example}")}>
         {notation.integer(example)}
       </button>
     }

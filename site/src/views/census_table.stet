@@ -68,19 +68,9 @@ view Notes(form: Form) {
 }
 
 view Picked(form: Form) {
-  fn use_as_first() {
-    study.show_first(form)
-    study.open(:reduce)
-  }
-
-  fn compare_with_first() {
-    study.show_second(form)
-    study.open(:compare)
-  }
-
   <div class="row remark">
     <span class="picked math">{notation.triple(form)}</span>
-    <button class="small end" on.click={use_as_first()}>"Use as f"</button>
-    <button class="small" on.click={compare_with_first()}>"Compare with f"</button>
+    <button class="small end" on.click={study.show_first(form)}>"Use as f"</button>
+    <button class="small" on.click={study.show_second(form)}>"Compare with f"</button>
   </div>
 }

@@ -20,15 +20,10 @@ const examples: List<Example> = [
 ]
 
 pub view ComparePanel() {
-  fn show(example: Example) {
-    study.show_first(example.f)
-    study.show_second(example.g)
-  }
-
   <FormFields name="g" input={study.second_input} on.enter={study.enter_second(value)}/>
   <div class="examples" role="group" aria-label="Examples">
     for example in examples {
-      <button class="small" on.click={show(example)}>{example.label}</button>
+      <button class="small" on.click={study.show_both(example.f, example.g)}>{example.label}</button>
     }
   </div>
   if (study.first, study.second) is (some(first), some(second)) {

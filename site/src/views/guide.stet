@@ -34,6 +34,8 @@ pub view Guide() {
         "Or Tab to the picture, where the arrows move around and "
         <kbd>"Enter"</kbd>
         " picks a tile. "
+        "If a tile or a button has replaced your forms or discriminant, the browser's Back undoes "
+        "that, and Forward redoes it. The page's own Back only steps through the reduction. "
         "To share your forms, copy the page's address."
       </p>
     </div>
