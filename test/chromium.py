@@ -1,0 +1,73 @@
+"""Drives the built page in Chromium, through its debugging pipe, for the scripts beside this."""
+import contextlib
+import functools
+import http.server
+import json
+import os
+import shutil
+import signal
+import subprocess
+import sys
+import tempfile
+import threading
+
+TIME_LIMIT_SECONDS = 120
+
+
+class Tab:
+    def __init__(self, browser):
+        self.browser, self.last_id, self.session = browser, 0, {}
+        target = self.call("Target.createTarget", url="about:blank")
+        self.session = self.call("Target.attachToTarget", flatten=True, **target)
+
+    def call(self, method, **params):
+        self.last_id += 1
+        request = {"id": self.last_id, "method": method, "params": params, **self.session}
+        self.browser.stdin.write(json.dumps(request).encode() + b"\0")
+        self.browser.stdin.flush()
+        while (reply := self.receive()).get("id") != self.last_id:
+            pass
+        assert "result" in reply, reply
+        return reply["result"]
+
+    def receive(self):
+        message = bytearray()
+        while (byte := self.browser.stdout.read(1)) != b"\0":
+            assert byte, "Chromium has stopped"
+            message += byte
+        return json.loads(message)
+
+    def evaluate(self, script):
+        options = {"awaitPromise": True, "returnByValue": True}
+        reply = self.call("Runtime.evaluate", expression=script, **options)
+        assert "exceptionDetails" not in reply, reply
+        return reply["result"].get("value")
+
+
+@contextlib.contextmanager
+def open_site():
+    signal.signal(signal.SIGALRM, lambda *_: sys.exit("the page didn't answer in time"))
+    signal.alarm(TIME_LIMIT_SECONDS)
+    chromium = shutil.which("chromium") or shutil.which("google-chrome")
+    assert chromium, "this test needs Chromium on the PATH"
+    handler = functools.partial(http.server.SimpleHTTPRequestHandler, directory=os.environ["SITE"])
+    server = http.server.ThreadingHTTPServer(("127.0.0.1", 0), handler)
+    threading.Thread(target=server.serve_forever, daemon=True).start()
+
+    with tempfile.TemporaryDirectory(ignore_cleanup_errors=True) as profile:
+        flags = ["--headless", "--remote-debugging-pipe", "--disable-background-networking"]
+        flags += ["--window-size=1280,800", f"--user-data-dir={profile}"]
+
+        # Root can't have Chromium's sandbox, so Stet's own page tests go without it there too.
+        if os.geteuid() == 0:
+            flags.append("--no-sandbox")
+
+        # Chromium reads its requests from file 3, and writes its replies to file 4.
+        command = ["sh", "-c", 'exec "$@" 3<&0 4>&1 >/dev/null', "sh", chromium, *flags]
+        with subprocess.Popen(command, stdin=subprocess.PIPE, stdout=subprocess.PIPE) as browser:
+            try:
+                tab = Tab(browser)
+                tab.call("Page.navigate", url=f"http://127.0.0.1:{server.server_port}/")
+                yield tab
+            finally:
+                browser.terminate()
