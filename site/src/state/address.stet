@@ -8,6 +8,13 @@ import ../text/link { Input, joined, lone_field, parted }
 import ./census
 import ./study { Topic }
 
+// The router allows some fifty changes of address in ten seconds, and then puts them off and merges
+// them. A step mustn't wait, so past this many it's the typing that does.
+const most_prompt_saves = 16
+
+var recent_saves = 0
+var saved: Href? = none
+
 // A link's numbers go into the fields as they are, where they're checked as if they'd been typed.
 pub fn input(name: Str, usual: Form) -> Input<Entry> {
   word = router.query(name) else return :legible(Entry.showing(usual))
@@ -25,21 +32,39 @@ pub fn as_step(change: fn()) {
   if contents() == before { return }
 
   // `keep_up` may not have run since the last key.
-  router.replace(departure)
+  save(departure)
   router.step(link())
+  @saved = link()
 }
 
 task keep_up {
   restart on study.topic, study.first_input, study.second_input, census.typed
 
-  router.replace(link())
+  if @recent_saves >= most_prompt_saves { await sleep(500ms) }
+  save(link())
 }
 
 task follow_history {
   loop {
     await Window.wait_for(["popstate"])
+    @saved = none
     study.restore()
   }
+}
+
+fn save(to: Href) {
+  if @saved == to { return }
+  router.replace(to)
+  @saved = to
+  count_save()
+}
+
+action count_save() {
+  overlap if running
+
+  @recent_saves += 1
+  await sleep(10s)
+  @recent_saves -= 1
 }
 
 fn contents() -> (Input<Entry>, Input<Entry>, Text) {
