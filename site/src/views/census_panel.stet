@@ -29,9 +29,7 @@ pub view CensusPanel() {
       "Same as f"
     </button>
     for example in examples {
-      <button class="small" on.click={census.show("{example}")}>
-        {notation.integer(example)}
-      </button>
+      <button class="small" on.click={census.show("{example}")}>{notation.integer(example)}</button>
     }
   </div>
   if census.discriminant is some(discriminant) { <Summary discriminant={discriminant}/> }

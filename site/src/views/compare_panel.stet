@@ -23,7 +23,9 @@ pub view ComparePanel() {
   <FormFields name="g" input={study.second_input} on.enter={study.enter_second(value)}/>
   <div class="examples" role="group" aria-label="Examples">
     for example in examples {
-      <button class="small" on.click={study.show_both(example.f, example.g)}>{example.label}</button>
+      <button class="small" on.click={study.show_both(example.f, example.g)}>
+        {example.label}
+      </button>
     }
   </div>
   if (study.first, study.second) is (some(first), some(second)) {
