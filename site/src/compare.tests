@@ -62,3 +62,17 @@ test "a click on a tile puts g there, in f's class" {
   tab.pointer_up()
   expect text_of(tab, ".chain li:first-child .triple") == "(24, −67, 47) (2, 5, 6)"
 }
+
+test "an en dash is a minus, in a form and in the discriminant" {
+  tab = open("/?topic=compare&f=2_1_3&g=2_1_3")
+  tab.type("b of f", "–1")
+  expect text_of(tab, "#verdict, .outcome span") == "Not equivalent (2, −1, 3) (2, 1, 3)"
+  for typed in ["1–", "––1", "1,000"] {
+    tab.type("b of f", typed)
+    expect text_of(tab, ".alert, #verdict") == "Enter a whole number for b."
+  }
+
+  tab.click("All reduced forms")
+  tab.type("Discriminant", "–23")
+  expect text_of(tab, "#class-number") == "h(−23) = 3"
+}
