@@ -116,6 +116,13 @@ pub proof fn printed_minus_reads_back(n: Int) {
   decimal_reads_back(-n)
 }
 
+// A paper often prints its minus as an en dash.
+pub proof fn en_dash_reads_back(n: Int) {
+  require 1 <= n <= Int.max_value()
+
+  claim whole_number("–{n}") == -n
+}
+
 proof fn ascii_has_no_printed_minus(bytes: [u8]) {
   require every byte in bytes { byte < 128 }
 

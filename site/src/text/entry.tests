@@ -22,7 +22,24 @@ test "each mistake gets its own sentence" {
 }
 
 test "a number in any other notation is refused, and not read in part" {
-  typed = each("1e3", "1,000", "1_000", "1 000", "0x10", "--1", "+-1", "1-", "௧")
+  typed = each(
+    "1e3",
+    "1,000",
+    "1_000",
+    "1 000",
+    "0x10",
+    "--1",
+    "+-1",
+    "1-",
+    "௧",
+    "–",
+    "1–1",
+    "-–1",
+    "–−1",
+    "+–1",
+    "– 1",
+    "—1",
+  )
   expect problem("1000", typed, "1000") == "Enter a whole number for b."
 }
 
@@ -35,7 +52,7 @@ test "the least Int is refused in every field" {
 
 test "spaces, a plus and leading zeros don't change a number" (size: u32, zeros: u8) {
   digits = "{"0".repeat(zeros)}{size}"
-  for (sign, factor) in [("", 1), ("+", 1), ("-", -1), ("−", -1)] {
+  for (sign, factor) in [("", 1), ("+", 1), ("-", -1), ("−", -1), ("–", -1)] {
     expect whole_number(" {sign}{digits} ") == factor * Int(size)
   }
 }
