@@ -34,7 +34,7 @@ These are proved for every form within the limits. The files are in site/src.
 
 | Rule | Where |
 |-|-|
-| Three integers are accepted exactly when they give a positive definite form. A discriminant is accepted exactly when it's negative, and 0 or 1 modulo 4. A number that's written the usual way, such as `67`, `-67` or `−67`, is read exactly, and no text crashes the reader. | rules/form.stet, text/entry.stet |
+| Three integers are accepted exactly when they give a positive definite form. A discriminant is accepted exactly when it's negative, and 0 or 1 modulo 4. A number that's written the usual way, such as `67`, `-67`, `−67` or `–67` with an en dash, is read exactly, and no text crashes the reader. | rules/form.stet, text/entry.stet |
 | Every matrix has determinant 1. | rules/matrix.stet |
 | At every step the discriminant, b² − 4ac, is the starting form's, and the accumulated matrix carries the starting form exactly to the current one. | rules/form.stet, rules/reduction.stet |
 | The first matrix is the identity. Each later one is the one before times its move, on the right. A shift replaces x by x + ky, and a flip replaces (x, y) by (−y, x). | rules/reduction.stet |

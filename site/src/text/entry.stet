@@ -75,10 +75,11 @@ pub fn read_discriminant(text: Str) -> Reading<Listable> {
   :valid(discriminant)
 }
 
-// This takes the minus sign that the page itself prints, too. A number that no Int can hold is read
-// as the nearest one that can, so that it's refused for its size and not for its spelling.
+// This takes the minus sign that the page itself prints, and an en dash, too. A number that no Int
+// can hold is read as the nearest one that can, so that it's refused for its size and not for its
+// spelling.
 fn whole_number(text: Str) -> Int? {
-  plain = text.trim().replace("−", "-")
+  plain = text.trim().replace("−", "-").replace("–", "-")
   digits = plain.strip_prefix("-") else plain.strip_prefix("+") else plain
   if digits.is_empty() or not digits.bytes.all(byte => byte.is_digit()) { return none }
   plain.to_int() else (if plain.starts_with("-") { Int.min_value() } else { Int.max_value() })
@@ -121,12 +122,17 @@ pub proof fn en_dash_reads_back(n: Int) {
   require 1 <= n <= Int.max_value()
 
   claim whole_number("–{n}") == -n
+
+  text = "{n}"
+  prove every byte in text.bytes { byte.is_digit() }
+  ascii_has_no_printed_minus(text.bytes)
+  decimal_reads_back(-n)
 }
 
 proof fn ascii_has_no_printed_minus(bytes: [u8]) {
   require every byte in bytes { byte < 128 }
 
-  claim bytes.replace("−", "-") == bytes
+  claim bytes.replace("−", "-") == bytes and bytes.replace("–", "-") == bytes
 
   if bytes.size > 0 { ascii_has_no_printed_minus(bytes[1..]) }
 }
