@@ -81,3 +81,47 @@ test "the longest offer, and the caption of a listed form, show in full" {
   wait(3s)
   expect_legible(tab, ".caption")
 }
+
+fn expect_captions_apart(tab: BrowserTab) {
+  captions = tab.bounding_boxes(css(".caption"))
+  labels = tab.bounding_boxes(css(".axis text"))
+  for at, caption in captions {
+    expect not labels.any(label => label.overlaps(caption))
+    expect not captions[..at].any(other => other.overlaps(caption))
+  }
+}
+
+// An SVG is painted in order, and of all these only the captions have text.
+fn expect_captions_on_top(tab: BrowserTab) {
+  painted = tab.texts(css(".occupied, .hop, .stop, .halo, .disc, .caption"))
+  expect painted.has("") and painted == painted.sorted_by(text => not text.is_empty())
+}
+
+fn expect_letter_shows(tab: BrowserTab, name: Str) {
+  letter = tab.bounding_box(css(".form-{name} .letter"))
+  covers = tab.bounding_boxes(css(".marker:not(.form-{name}) .disc, .caption"))
+  expect not covers.any(cover => cover.overlaps(letter))
+}
+
+test "g's caption stays off the axis labels when its root is on the axis" {
+  expect_captions_apart(open_at(each(1280, 390), "topic=compare&g=433494437_535828592_165580141"))
+}
+
+fn play_opening_pair() -> BrowserTab {
+  tab = open_at(each(1280, 390), "topic=compare")
+  tab.click("Play")
+  wait(7s)
+  expect tab.texts(css(".caption")) == ["(2, 1, 3)", "(2, 1, 3)"]
+  tab
+}
+
+test "at the end of the opening pair, no route is drawn over a caption" {
+  set_time_limit(120s)
+  expect_captions_on_top(play_opening_pair())
+}
+
+test "at the end of the opening pair, both letters show" {
+  set_time_limit(120s)
+  tab = play_opening_pair()
+  for name in ["f", "g"] { expect_letter_shows(tab, name) }
+}
