@@ -125,3 +125,38 @@ test "at the end of the opening pair, both letters show" {
   tab = play_opening_pair()
   for name in ["f", "g"] { expect_letter_shows(tab, name) }
 }
+
+fn expect_uncrowded(tab: BrowserTab, names: [Str]) {
+  expect_legible(tab, ".caption")
+  expect_captions_apart(tab)
+  expect_captions_on_top(tab)
+  for name in names { expect_letter_shows(tab, name) }
+}
+
+test "all through every hop, nothing covers a caption, a label or a letter" {
+  set_time_limit(3m)
+  forms = each(
+    "f=24_-67_47&g=9_25_18",
+    "f=1000000000_-1999999999_1000000000&g=1000000000_-1999999999_1000000000",
+    "f=1000_-21_1&g=999_25_1",
+    "f=1_0_1000&g=1_2_950",
+  )
+
+  tab = open_at(each(390, 1280), "topic=compare&{forms}")
+  expect_uncrowded(tab, ["f", "g"])
+  tab.click("Play")
+  while tab.is_visible("Pause") {
+    wait(600ms)
+    expect_uncrowded(tab, ["f", "g"])
+  }
+}
+
+test "a listed form's marker and caption keep clear of f's" {
+  set_time_limit(120s)
+  tab = open_at(each(390, 1280), "topic=census&f=10_9_14")
+  for form in ["(1, 1, 120)", "(2, −1, 60)", "(5, 1, 24)"] {
+    tab.click("Show {form}")
+    wait(2s)
+    expect_uncrowded(tab, ["f"])
+  }
+}
