@@ -27,6 +27,7 @@ The page has no server of its own, and any static host will do. It doesn't run w
 - **A minus** can be a hyphen, the printed − or an en dash, at the start of any field. Commas and other notations are refused.
 - **A garbled link** gives f or g, but not as three fields, or has a line break inside a number. That form's fields, or the discriminant's, open empty, with a sentence, and nothing is worked out for it. It stays so, even after a reload, until it's typed in or replaced. The rest of the link still counts. A form that's left out opens as the usual one, and an unknown topic as Reduce.
 - **The browser's Back** undoes a pick of a tile, an example, Scramble f, Same as f, Use as f or Compare with f. Each is one step in the history, if it changes what's in the fields of f, g or the discriminant. Back restores the tab and those fields exactly, with the reduction paused at step 0, and Forward redoes the change. Typing, stepping, playing, zooming and choosing a tab add no step. Changing f makes the list follow f.
+- **Captions** are drawn over the routes, and move up or down to keep clear of the axis labels, the discs and each other. Two discs that would overlap stand side by side, and a dot marks each true root.
 
 ## The rules, and how they're checked
 

@@ -1,9 +1,8 @@
 import ../geometry/point { root_of }
 import ../state/camera
 import ../state/census
-import ../text/notation
+import ./markers { Mark, Markers }
 import ./orbit { dots }
-import ./route { Marker }
 
 // The roots of all the listed forms.
 pub view CensusRoots() {
@@ -17,10 +16,15 @@ pub view CensusRoots() {
   if @higher > 0 {
     <text id="higher" class="outlined" x="14" y="30">"↑ {@higher} more"</text>
   }
-  if census.own_form is some(form) {
-    <Marker name="f" point={root_of(form)} caption={notation.triple(form)}/>
-  }
+  <Markers marks={marks()}/>
+}
+
+fn marks() -> List<Mark> {
+  var found = List<Mark>()
+  if census.own_form is some(form) { found.push(Mark { name: "f", point: root_of(form), form }) }
   if census.picked is some(form) and census.own_form != form {
-    <Marker name="" point={root_of(form)} caption={notation.triple(form)}/>
+    found.push(Mark { name: "", point: root_of(form), form })
   }
+
+  found
 }

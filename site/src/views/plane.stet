@@ -8,7 +8,7 @@ import ../state/camera
 import ./orbit { Offer, Orbit }
 import ./tiles { Axis, Domain, Tiles }
 
-pub const axis_height = 30.0
+const axis_height = 30.0
 
 // An arrow key moves this share of gestures' usual step, which would jump over the smaller tiles.
 const key_stride = 0.25

@@ -1,21 +1,21 @@
 import ../geometry/geodesic { path_through }
-import ../geometry/point { Point, root_of }
+import ../geometry/point { root_of }
 import ../geometry/tiling { Tile }
 import ../rules/reduction { Reduction }
 import ../state/camera
 import ../state/playback
-import ../text/notation
-import ./plane { axis_height }
+import ./markers { Mark, Markers }
 
-// This is about the width of a digit in a caption.
-const character_width = 9.0
+// The hops of each form's root, with the root itself wherever it has got to.
+pub view Routes(f: Reduction?, g: Reduction? = none) {
+  live marks = [f.map(it => mark_of("f", it)), g.map(it => mark_of("g", it))].filter_map(it => it)
 
-// A caption takes about this much room above its baseline, and below it.
-const ascent = 20.0
-const descent = 8.0
+  if f is some(reduction) { <Route name="f" reduction={reduction}/> }
+  if g is some(reduction) { <Route name="g" reduction={reduction}/> }
+  <Markers marks={@marks}/>
+}
 
-// The hops of a form's root, with the root itself wherever it has got to.
-pub view Route(name: Literal, reduction: Reduction) {
+view Route(name: Literal, reduction: Reduction) {
   live stops = reduction.steps.map(step => root_of(step.form))
   live index = min(playback.step, reduction.move_count())
   live current = reduction.steps[@index]
@@ -39,32 +39,10 @@ pub view Route(name: Literal, reduction: Reduction) {
       pixel = camera.viewport.pixel(stop)
       <circle class="stop" cx={pixel.x} cy={pixel.y} r="3.5"/>
     }
-    <Marker
-      name={name}
-      point={playback.root_now(reduction)}
-      caption={notation.triple(@current.form)}
-    />
   </g>
 }
 
-// A root, with a caption that slides to stay in the picture.
-pub view Marker(name: Literal, point: Point, caption: Str) {
-  live pixel = camera.viewport.pixel(point)
-  live room = camera.viewport.frame.width - @pixel.x
-  live caption_x = min(14.0, @room - character_width * F64(caption.char_count() + 1))
-  live floor = camera.viewport.frame.height + axis_height - descent
-  live caption_y =
-    min(max(if name == "g" { 29.0 } else { -19.0 }, ascent - @pixel.y), @floor - @pixel.y)
-
-  if camera.viewport.shows(point) {
-    <g
-      class="marker form-{name}"
-      transform="translate({@pixel.x.to_fixed(1)} {@pixel.y.to_fixed(1)})"
-    >
-      <circle class="halo" r="17"/>
-      <circle class="disc" r="11"/>
-      <text class="letter" y="4">{name}</text>
-      <text class="caption outlined" x={@caption_x} y={@caption_y}>{caption}</text>
-    </g>
-  }
+fn mark_of(name: Literal, reduction: Reduction) -> Mark {
+  step = reduction.steps[min(playback.step, reduction.move_count())]
+  Mark { name, point: playback.root_now(reduction), form: step.form }
 }

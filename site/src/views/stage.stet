@@ -5,7 +5,7 @@ import ./census_roots { CensusRoots }
 import ./census_table { CensusTable }
 import ./chain { Chain }
 import ./plane { Plane }
-import ./route { Route }
+import ./route { Routes }
 import ./transport { Transport }
 
 pub view ReduceStage() {
@@ -14,7 +14,7 @@ pub view ReduceStage() {
     reduced={study.first_reduced}
     on.pick={study.show_first(value)}
   >
-    if study.first is some(reduction) { <Route name="f" reduction={reduction}/> }
+    <Routes f={study.first}/>
   </Plane>
   <Transport/>
   if study.first is some(reduction) { <Chain name="f" reduction={reduction}/> }
@@ -26,8 +26,7 @@ pub view CompareStage() {
     reduced={study.first_reduced}
     on.pick={study.show_second(value)}
   >
-    if study.first is some(reduction) { <Route name="f" reduction={reduction}/> }
-    if study.second is some(reduction) { <Route name="g" reduction={reduction}/> }
+    <Routes f={study.first} g={study.second}/>
   </Plane>
   <Transport/>
   if study.first is some(reduction) { <Chain name="f" reduction={reduction}/> }
