@@ -86,6 +86,11 @@ test "each step is marked when it's chosen, and announces the move that follows 
   }
 }
 
+// By hand, (−3τ − 4) / (−2τ − 3) takes the last root, (−1 + √−23) / 4, to (67 + √−23) / 48.
+test "the guide says how the matrix moves the root" {
+  expect text_of(open(), "footer").contains("the starting root is (pτ + q) / (rτ + s).")
+}
+
 test "a screen reader gets a matrix row by row" {
   expect open().name_of(css(".chain li:last-child .matrix")) == "−3, −4; −2, −3"
 }

@@ -14,7 +14,8 @@ pub view Guide() {
       <p>
         "The shift Tᵏ replaces x by x + ky, and sends τ to τ − k. The flip S replaces (x, y) by "
         "(−y, x), and sends τ to −1/τ. Each multiplies the matrix on the right. If that has rows "
-        "(p, q) and (r, s), the current form is f(px + qy, rx + sy)."
+        "(p, q) and (r, s), the current form is f(px + qy, rx + sy). If τ is the current root, "
+        "the starting root is (pτ + q) / (rτ + s)."
       </p>
     </div>
     <div>
