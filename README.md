@@ -6,13 +6,13 @@ Enter a positive definite form ax² + bxy + cy², and watch Gauss reduction shif
 - **Compare** reduces two forms together. It gives a matrix from one to the other, or says why there's none.
 - **All reduced forms** lists and plots those of a discriminant, with the class number. A long list's picture opens on its lower roots, and Show all fits the rest.
 
-← and → step, and P plays. Drag the picture sideways, and pinch or Ctrl-scroll to zoom. Or Tab to the picture, where the arrows move around, +, − and 0 zoom, and Enter picks a tile. The address holds your forms, so it can be shared. If your device asks for reduced motion, the root and the camera cut from place to place.
+← and → step, and P plays. Drag the picture sideways, and pinch or Ctrl-scroll to zoom. Or Tab to the picture, where the arrows move around, +, − and 0 zoom, and Enter picks a tile. The address holds your forms, so it can be shared, and the browser's Back undoes a click that replaced them. If your device asks for reduced motion, the root and the camera cut from place to place.
 
 The page has no server of its own, and any static host will do. It doesn't run when it's opened as a file. It's written in Stet, whose pages are experimental, and it has only been tried in Chromium.
 
     stet run --watch    # serves it locally, and needs Node 22.15 or later
     stet test           # runs the tests, some of them in Chromium
-    stet test --scripts # also tries Ctrl-scroll, and needs Python 3.10 and Chromium on the PATH
+    stet test --scripts # also tries Ctrl-scroll and a hurried Back, and needs Python 3.10 and Chromium on the PATH
     stet prove          # proves the claims
     stet release        # writes the site to site/dist, which works from any folder of a host
 
@@ -57,8 +57,10 @@ These are proved for every form within the limits. The files are in site/src.
 - That the page shows what the rules work out. Page tests read back its figures, lists and drawings, and compare them with answers worked separately. That includes figures past 2⁵³, the list's later pages, and sorting it by each column.
 - Finding the tiles in view and the one under the pointer, and drawing each in its shade.
 - The rest of the picture, the playback, the camera and the address. The picture uses floats, and no verdict depends on it. It leaves out tiles that are thinner than about a pixel.
-- That a reload keeps whatever was typed, and that Whole route keeps the root in view through every hop.
-- That fields, captions and a tile's offer show in full, at a few widths from 320 pixels up. That depends on the device's fonts.
+- That a reload keeps whatever was typed, and that a link's form is either shown as it was given or called garbled. A link that's cut inside its last number still has three fields, so that can't be told.
+- That Back and Forward restore every field, even straight after a burst of typing. Some fifty steps in ten seconds, as from a held Enter, pass the browser's limits, and can be merged or dropped.
+- That Whole route keeps the root in view through every hop.
+- That fields, captions, the roots' letters and a tile's offer show in full, and that captions keep clear of the axis labels and each other, at a few widths from 320 pixels up. That depends on the device's fonts.
 - Dragging, pinching, the wheel, the keys and the reduced-motion setting, with simulated input in Chromium.
 
 **Checked at run time.** In the picture, the notation and the views, a sum or an index that the compiler can't prove safe is checked as it runs, so it can't silently go wrong.
