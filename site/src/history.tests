@@ -6,7 +6,7 @@ import ./reading { enter, fields_of, open, text_of }
 with test_tabs
 
 test "Back brings back a form that was typed a moment before an example" {
-  tab = open()
+  tab = open_after_another("")
   enter(tab, "f", 31, 24, 5)
   tab.click("On the arc")
   tab.click("On the arc")
@@ -15,6 +15,8 @@ test "Back brings back a form that was typed a moment before an example" {
   expect tab.texts(css(".chain .triple")).last() == "(3, −2, 4)"
   tab.forward()
   expect fields_of(tab, "f") == ["2", "-1", "2"]
+  tab.back()
+  expect_no_step_left(tab)
 }
 
 test "one Back restores both forms, even if one was half typed" {

@@ -13,7 +13,7 @@ import ./study { Topic }
 const most_prompt_saves = 16
 
 var recent_saves = 0
-var saved: Href? = none
+var saved: Href? = none  // This is the address that the router was last given.
 
 // A link's numbers go into the fields as they are, where they're checked as if they'd been typed.
 pub fn input(name: Str, usual: Form) -> Input<Entry> {
