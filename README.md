@@ -4,7 +4,8 @@ Enter a positive definite form ax² + bxy + cy², and watch Gauss reduction shif
 
 - **Reduce** plays the moves, says why each is made, and shows the accumulated matrix at every step. Click a tile to start from the equivalent form there. For a root that's too deep to see, the camera zooms in and follows it.
 - **Compare** reduces two forms together. It gives a matrix from one to the other, or says why there's none.
-- **All reduced forms** lists and plots those of a discriminant, with the class number. A long list's picture opens on its lower roots, and Show all fits the rest.
+- **Compose** works out the Gauss composite F of two forms, shows the identity that makes it so, and plays F's reduction to their product. It gives the orders of f, g and the product.
+- **All reduced forms** lists and plots those of a discriminant, with the class number, the class group, the number of genera, and each primitive form's order and genus. A long list's picture opens on its lower roots, and Show all fits the rest.
 
 ← and → step, and P plays. Drag the picture sideways, and pinch or Ctrl-scroll to zoom. Or Tab to the picture, where the arrows move around, +, − and 0 zoom, and Enter picks a tile. The address holds your forms, so it can be shared, and the browser's Back undoes a click that replaced them. If your device asks for reduced motion, the root and the camera cut from place to place.
 
@@ -22,11 +23,14 @@ The page has no server of its own, and any static host will do. It doesn't run w
 - **Equivalent** means properly equivalent, by a matrix of determinant 1. So (2, 1, 3) and (2, −1, 3) are not equivalent, and the page says that only determinant −1 joins them.
 - **A matrix** with rows (p, q) and (r, s) carries f to f(px + qy, rx + sy).
 - **The list** includes imprimitive forms, marked with their common factor. The class number counts only the primitive ones.
+- **Composing** needs forms of one discriminant, both primitive, with D at least −10,000,000. Otherwise a sentence gives the first of these that fails, f before g, and nothing is worked out. If f and g reduce to (a, b, c) and (a′, b′, c′), with m = (b + b′)/2 and e = gcd(a, a′, m), then F is the (A, B, C) of discriminant D with A = aa′/e², −A < B ≤ A, B ≡ b modulo 2a/e, B ≡ b′ modulo 2a′/e, and (m/e)B ≡ (bb′ + D)/(2e) modulo 2A. The product is F's reduced form.
+- **Inverse of f** negates f's b, and then reduces. It needs only an f that Reduce would accept. **Compose with f** is offered for any primitive form in the list, whatever f is.
+- **An order** is a form's least positive power that's in the principal class. **The class group** is written as cyclic factors, each of whose sizes divides the next. Two primitive forms share **a genus** when one is the other times a square. Genera are numbered from 1 as they first appear in order of a and then b, however the table is sorted. An imprimitive form has no order or genus.
 - **Limits.** a and c go up to 1,000,000,000, which keeps the arithmetic exact and the root drawable. A list goes down to D = −10,000,000, past which the search would hold up the page. Anything larger is refused with a sentence, whether it's typed or is a tile's form. Scramble leaves out a move that would pass the limit.
 - **No server** means a static host. The page needn't open from a file.
 - **A minus** can be a hyphen, the printed − or an en dash, at the start of any field. Commas and other notations are refused.
 - **A garbled link** gives f or g, but not as three fields, or has a line break inside a number. That form's fields, or the discriminant's, open empty, with a sentence, and nothing is worked out for it. It stays so, even after a reload, until it's typed in or replaced. The rest of the link still counts. A form that's left out opens as the usual one, and an unknown topic as Reduce.
-- **The browser's Back** undoes a pick of a tile, an example, Scramble f, Same as f, Use as f or Compare with f. Each is one step in the history, if it changes what's in the fields of f, g or the discriminant. Back restores the tab and those fields exactly, with the reduction paused at step 0, and Forward redoes the change. Typing, stepping, playing, zooming and choosing a tab add no step. Changing f makes the list follow f.
+- **The browser's Back** undoes a pick of a tile, an example, Scramble f, Same as f, Use as f, Compare with f, Compose with f, Use product as f or Inverse of f. Each is one step in the history, if it changes what's in the fields of f, g or the discriminant. Back restores the tab and those fields exactly, with the reduction paused at step 0, and Forward redoes the change. Typing, stepping, playing, zooming and choosing a tab add no step. Changing f makes the list follow f.
 - **Captions** are drawn over the routes, and move up or down to keep clear of the axis labels, the discs and each other. Two discs that would overlap stand side by side, and a dot marks each true root.
 
 ## The rules, and how they're checked
