@@ -110,3 +110,41 @@ pub spec fn follows_dirichlet(made: Composition) -> Bool {
     and big_x.xz == e
     and (big_y.xz, e * big_y.xw, e * big_y.yz, e * big_y.yw) == (0, first.a, second.a, m)
 }
+
+pub fn product(f: Form, g: Form) -> Form {
+  require are_in_range(f, g)
+  claim result == reduce(compose(f, g).composite).end().form
+  claim result.is_reduced() and result.discriminant() == f.discriminant()
+  claim terminates
+  claim never panics
+
+  reduce(compose(f, g).composite).end().form
+}
+
+// Returns the reduced forms of f, f², f³ and so on, as far as the first that's principal.
+pub fn powers(f: Form) -> List<Form> {
+  require obstacle(f, f) is none
+  claim result.size > 0 and result[0] == reduce(f).end().form
+  claim every at in 1..result.size { result[at] == product(result[at - 1], f) }
+  claim every at, power in result { is_principal(power) == (at == result.size - 1) }
+
+  base = reduce(f).end().form
+  var power = base
+  var found: List<Form> = [base]
+  while not is_principal(power) {
+    power = product(power, base)
+    found.push(power)
+  }
+
+  found
+}
+
+pub fn order(f: Form) -> Int {
+  require obstacle(f, f) is none
+  claim result == powers(f).size
+
+  powers(f).size
+}
+
+// A discriminant has just one reduced form with a = 1.
+pub fn is_principal(reduced: Form) -> Bool { reduced.a == 1 }

@@ -1,3 +1,4 @@
+import ./matrix { Matrix }
 import ./samples { composite_by_search, evaluate, form_of, primitive_forms }
 
 fn terms(sum: Bilinear) -> List<Int> { [sum.xz, sum.xw, sum.yz, sum.yw] }
@@ -55,4 +56,40 @@ test "so do the highest and lowest forms of the largest discriminants" {
   for f in forms {
     for g in forms { expect_as_defined(f, g) }
   }
+}
+
+test "the powers of a form come round to the principal one" {
+  expect powers(form_of(3, 8, 10))
+    == [form_of(3, 2, 5), form_of(2, 0, 7), form_of(3, -2, 5), form_of(1, 0, 14)]
+  expect order(form_of(29, 24, 5)) == 1 and order(form_of(24, -67, 47)) == 3
+  expect order(form_of(1776, 1771, 1810)) == 6372 and order(form_of(193, 169, 12_630)) == 1062
+}
+
+fn expect_group(forms: [Form]) {
+  for f in forms {
+    expect product(f, forms[0]) == f
+    expect product(f, form_of(f.a, -f.b, f.c)) == forms[0]
+    for g in forms {
+      both = product(f, g)
+      expect both == product(g, f) and common_factor(both) == 1
+      for h in forms { expect product(both, h) == product(f, product(g, h)) }
+    }
+  }
+}
+
+test "the primitive forms of a small discriminant are a commutative group" {
+  for size in 3..=300 { expect_group(primitive_forms(-size)) }
+}
+
+test "the laws hold at the limit too" {
+  all = primitive_forms(each(-10_000_000, -9_999_999, -9_983_951))
+  expect_group(all[..4] + all[all.size - 4..])
+}
+
+test "another form of the class has the same product" (first: i8, second: i8) {
+  matrix = Matrix.shift(first % 9).times(Matrix.flip()).times(Matrix.shift(second))
+  (f, g) = (form_of(3, 1, 275), form_of(11, 1, 75))
+  expect f.transformed(matrix) is some(other_f)
+    and g.transformed(matrix.inverse()) is some(other_g)
+    and product(other_f, other_g) == product(f, g)
 }
