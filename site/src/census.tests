@@ -108,9 +108,11 @@ test "a new discriminant starts on the first page" {
 
 test "Same as f brings back f's list, and only that list says what f reduces to" {
   tab = open("/?topic=census&d=-479")
-  expect text_of(tab, ".facts dd") == "h(−479) = 25" and not tab.is_visible("class of f")
+  expect text_of(tab, ".facts dd") == "h(−479) = 25 C₂₅ 1 genus"
+    and not tab.is_visible("class of f")
   tab.click("Same as f")
-  expect text_of(tab, ".facts dd") == "h(−23) = 3 (2, 1, 3)" and tab.is_visible("class of f")
+  expect text_of(tab, ".facts dd") == "h(−23) = 3 C₃ 1 genus (2, 1, 3)"
+    and tab.is_visible("class of f")
 }
 
 test "Show all brings in the roots that were above the picture" {

@@ -1,4 +1,5 @@
 // The list of a discriminant's reduced forms.
+import ../rules/class_group { class_group }
 import ../rules/classes { reduced_forms }
 import ../rules/form { Form }
 import ../text/entry { read_discriminant }
@@ -22,6 +23,7 @@ pub live text: Text = match @typed {
 pub live reading = read_discriminant(@text)
 pub live discriminant = @reading.value()
 pub live forms = @discriminant.map(listed => reduced_forms(listed)) else []
+pub live group = class_group(@forms)
 
 // The reduced form of f, if it's one of those listed.
 pub live own_form: Form? = if study.first_reduced is some(form) and @forms.has(form) {

@@ -4,6 +4,7 @@ import ../rules/matrix { Matrix }
 import ../rules/reduction { Move }
 
 const raised_digits: List<Text> = ["⁰", "¹", "²", "³", "⁴", "⁵", "⁶", "⁷", "⁸", "⁹"]
+const lowered_digits: List<Text> = ["₀", "₁", "₂", "₃", "₄", "₅", "₆", "₇", "₈", "₉"]
 
 pub fn integer(n: Int) -> Text { "{n}".replace("-", "−") }
 
@@ -36,10 +37,18 @@ pub fn generator(move: Move) -> Text {
   }
 }
 
+// Writes a product of cyclic groups of these sizes.
+pub fn group(factors: [Int]) -> Text {
+  if factors.is_empty() { return "trivial" }
+  factors.map(size => "C{in_digits(size, lowered_digits)}").join(" × ")
+}
+
 fn exponent(n: Int) -> Text {
-  var text = if n < 0 { "⁻" } else { "" }
-  for digit in "{n.abs()}".bytes { text += raised_digits[digit - '0'] }
-  text
+  "{if n < 0 { "⁻" } else { "" }}{in_digits(n.abs(), raised_digits)}"
+}
+
+fn in_digits(n: Int, digits: [Text]) -> Text {
+  "{n}".bytes.map(digit => digits[digit - '0']).join("")
 }
 
 // Leaves out a term that is 0, and a coefficient that is 1.

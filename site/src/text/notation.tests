@@ -9,3 +9,4 @@ expect [fraction(-1, 2), fraction(3, 1)] == ["−1/2", "3"]
 expect root(form_of(2, 1, 3)) == "(−1 + √−23) / 4"
 expect root(form_of(1, 0, 1)) == "√−4 / 2"
 expect [generator(:flip), generator(:shift(1)), generator(:shift(-120))] == ["S", "T", "T⁻¹²⁰"]
+expect [group([]), group([4]), group([2, 3190])] == ["trivial", "C₄", "C₂ × C₃₁₉₀"]

@@ -43,6 +43,10 @@ view Summary(discriminant: Int) {
       <dd id="class-number">
         "h({notation.integer(discriminant)}) = {class_number(census.forms)}"
       </dd>
+      <dt>"Class group"</dt>
+      <dd id="class-group">{notation.group(census.group.factors)}</dd>
+      <dt>"Falls into"</dt>
+      <dd id="genera">{census.group.genus_count.with_noun("genus", "genera")}</dd>
       if census.own_form is some(form) {
         <dt>"f reduces to"</dt>
         <dd>{notation.triple(form)}</dd>

@@ -1,6 +1,7 @@
 import fields
 import extra/data_table { Query }
 
+import ../rules/class_group { ClassGroup }
 import ../rules/classes { common_factor }
 import ../rules/form { Form }
 import ../state/census
@@ -9,18 +10,20 @@ import ../text/notation
 
 const page_size = 10
 
-data Line { a: Int, b: Int, c: Int }
+data Line { a: Int, b: Int, c: Int, order: Int?, genus: Int? }
 Line is fields.Fields
 
 pub view CensusTable() {
   var query = Query { page_size }
-  live lines = census.forms.map(form => Line { a: form.a, b: form.b, c: form.c })
+  live lines = lines_of(census.forms, census.group)
   live columns = [
     data_table.column("a", "a"),
     data_table.column("b", "b"),
     data_table.column("c", "c"),
+    data_table.column("order", "Order"),
+    data_table.column("genus", "Genus"),
     data_table.column("notes", "Notes", cell_class: "wrap", has_data: false),
-    data_table.actions_column("Show", width: 64),
+    data_table.actions_column("Show", width: 68),
   ]
   live table = data_table.table(
     @lines,
@@ -33,7 +36,7 @@ pub view CensusTable() {
   <div class="card stack">
     <data_table.Table table={@table} label="Reduced forms" cards={false}>
       view cell(line, field) {
-        <Cell form={Form { a: line.a, b: line.b, c: line.c }} field={field}/>
+        <Cell line={line} field={field}/>
       }
     </data_table.Table>
     if @lines.size > page_size { <data_table.Footer table={@table}/> }
@@ -41,11 +44,25 @@ pub view CensusTable() {
   </div>
 }
 
-view Cell(form: Form, field: Str) {
+fn lines_of(forms: [Form], group: ClassGroup) -> List<Line> {
+  forms.map(form => Line {
+    a: form.a,
+    b: form.b,
+    c: form.c,
+    order: group.orders.get(form),
+    genus: group.genera.get(form),
+  })
+}
+
+view Cell(line: Line, field: Str) {
+  form = Form { a: line.a, b: line.b, c: line.c }
+
   match field {
     "a" => <span class="coefficient math">{notation.integer(form.a)}</span>
     "b" => <span class="coefficient math">{notation.integer(form.b)}</span>
     "c" => <span class="coefficient math">{notation.integer(form.c)}</span>
+    "order" => if line.order is some(order) { <span class="order math">{order}</span> }
+    "genus" => if line.genus is some(genus) { <span class="genus math">{genus}</span> }
     "notes" => <Notes form={form}/>
     else => <button
       class="small"
