@@ -1,4 +1,5 @@
-// Places the roots' discs and captions so that none hides another. There are two roots at most.
+// Places the roots' discs and captions so that none hides another. There are three roots at most,
+// and with three, only one has a caption.
 import ./viewport { Frame, Pixel }
 
 pub const disc_radius = 12.0
@@ -22,17 +23,43 @@ fn Area.overlaps(self, other: Area) -> Bool {
     and other.top < @top + @height
 }
 
-// Returns the center of each root's disc. That's the root, unless two have to stand side by side.
+// Returns the center of each root's disc. That's the root, unless some have to stand side by side.
 pub fn discs_for(frame: Frame, roots: [Pixel]) -> List<Pixel> {
-  [first, second] = roots else return roots
-  (run, rise) = (second.x - first.x, second.y - first.y)
-  if run.hypot(rise) >= disc_spacing { return roots }
+  (one, other) = close_pair(roots, disc_spacing) else return roots
+  var discs: List<Pixel> = roots
+  (discs[one], discs[other]) = side_by_side(frame, roots[one], roots[other])
 
+  // One of the two may have moved onto a third.
+  if close_pair(discs, disc_spacing - 1.0) is none { discs } else { in_a_row(frame, roots) }
+}
+
+fn close_pair(centers: [Pixel], distance: F64) -> (Int, Int)? {
+  for later, center in centers {
+    for earlier, other in centers[..later] {
+      if (center.x - other.x).hypot(center.y - other.y) < distance { return (earlier, later) }
+    }
+  }
+
+  none
+}
+
+fn side_by_side(frame: Frame, first: Pixel, second: Pixel) -> (Pixel, Pixel) {
+  (run, rise) = (second.x - first.x, second.y - first.y)
   reach = (disc_spacing * disc_spacing - rise * rise).sqrt() / 2.0
   margin = reach + disc_radius
   middle = (first.x + run / 2.0).clamp(margin, frame.width - margin)
   aside = if run < 0.0 { -reach } else { reach }
-  [Pixel { x: middle - aside, y: first.y }, Pixel { x: middle + aside, y: second.y }]
+  (Pixel { x: middle - aside, y: first.y }, Pixel { x: middle + aside, y: second.y })
+}
+
+// Gives each of three discs a column of its own, in the order of their roots.
+fn in_a_row(frame: Frame, roots: [Pixel]) -> List<Pixel> {
+  margin = disc_spacing + disc_radius
+  middle = (roots.sum(root => root.x) / 3.0).clamp(margin, frame.width - margin)
+  columns = [0, 1, 2].sorted_by(at => roots[at].x)
+  var discs: List<Pixel> = roots
+  for column, at in columns { discs[at].x = middle + F64(column - 1) * disc_spacing }
+  discs
 }
 
 pub fn area_of_disc(center: Pixel) -> Area {
@@ -58,7 +85,7 @@ pub fn area_of_caption(
     tops += [other.top - caption_height - 1.0, other.top + other.height + 1.0]
   }
 
-  // Two discs and a caption rule out 160 pixels of height at most, and a frame has at least 280.
+  // Three discs, or two and a caption, rule out 170 pixels of height at most. A frame has 280.
   tops
       .map(top => top.clamp(0.0, frame.height - caption_height))
       .map(top => Area { left, top, width, height: caption_height })
