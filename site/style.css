@@ -13,6 +13,7 @@
   --gold: #f3c35b;
   --first: #ff8a70;
   --second: #6fe3e1;
+  --composite: #c3f08a;
   --ink: var(--chalk);
 }
 
@@ -33,9 +34,10 @@ html, body { background: var(--paper) }
   font-size: 18px;
 }
 
-/* Whatever belongs to one of the two forms has its color. */
+/* Whatever belongs to one of the forms has its color. */
 .form-f { --ink: var(--first) }
 .form-g { --ink: var(--second) }
+.form-F { --ink: var(--composite) }
 
 /* These are the parts that the side panels share. */
 .examples { display: flex; flex-wrap: wrap; gap: 0.35rem }

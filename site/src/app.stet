@@ -6,10 +6,11 @@ import ./state/playback
 import ./state/study { Topic }
 import ./views/census_panel { CensusPanel }
 import ./views/compare_panel { ComparePanel }
+import ./views/compose_panel { ComposePanel }
 import ./views/form_fields { FormFields }
 import ./views/guide { Guide }
 import ./views/reduce_panel { ReducePanel }
-import ./views/stage { CensusStage, CompareStage, ReduceStage }
+import ./views/stage { CensusStage, CompareStage, ComposeStage, ReduceStage }
 
 // The built page works from any folder.
 const config = site.Config { base: "./" }
@@ -57,6 +58,7 @@ view Page() {
         match study.topic {
           :reduce => <ReducePanel/>
           :compare => <ComparePanel/>
+          :compose => <ComposePanel/>
           :census => <CensusPanel/>
         }
       </div>
@@ -64,6 +66,7 @@ view Page() {
         match study.topic {
           :reduce => <ReduceStage/>
           :compare => <CompareStage/>
+          :compose => <ComposeStage/>
           :census => <CensusStage/>
         }
       </div>

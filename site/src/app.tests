@@ -158,7 +158,7 @@ test "Enter in a field plays the reduction" {
 test "every topic fits a phone, even with the longest numbers" {
   tab = open("/?f=1000000000_-1999999999_1000000000&g=999999999_7_1000000000&d=-999479")
   tab.resize(360, 740)
-  for topic in ["Reduce", "Compare", "All reduced forms"] {
+  for topic in ["Reduce", "Compare", "Compose", "All reduced forms"] {
     tab.click(topic)
     expect not tab.overflows_horizontally(css("html"))
   }

@@ -33,12 +33,12 @@ live frame = frame_for(@window_width <= 640, study.topic)
 live sights = if study.topic is :census { listed_roots() } else { landmarks_of_routes() }
 live overview = @frame.showing(@sights)
 
-live is_deep = study.topic is :reduce
+live is_deep = study.topic is :reduce | :compose
   and @sights.any(sight => sight.y * @overview.scale() < least_clearance_pixels)
 
 pub live framing = @chosen else (if @is_deep { Framing.close_up } else { Framing.whole })
 
-live wanted = match (@framing, study.first) {
+live wanted = match (@framing, study.followed) {
   (:by_hand(eye), _) => eye
   (:close_up, some(reduction)) => above(playback.root_now(reduction))
   else => @overview.eye

@@ -41,7 +41,7 @@ task hop {
 // A close-up zooms out and in again during a long hop, which needs more time.
 fn seconds_for_hop() -> F64 {
   usual = 1.2
-  (:close_up, some(reduction)) = (camera.framing, study.first) else return usual
+  (:close_up, some(reduction)) = (camera.framing, study.followed) else return usual
   (from, to) = (root_at(reduction, @takeoff), root_at(reduction, @landing))
   usual + 0.2 * from.hyperbolic_distance(to)
 }

@@ -1,4 +1,5 @@
 // The forms that are being studied, and what is being asked about them.
+import ../rules/composition { Composition, compose, obstacle }
 import ../rules/form { Form }
 import ../rules/matrix { Matrix }
 import ../rules/reduction { Reduction, reduce }
@@ -12,6 +13,7 @@ import ./playback
 pub table Topic | label: Str {
   reduce        | "Reduce"
   compare       | "Compare"
+  compose       | "Compose"
   census        | "All reduced forms"
 }
 
@@ -28,10 +30,21 @@ pub live second = fields(@second_input).read().value().map(form => reduce(form))
 
 pub live first_reduced = @first?.end().form
 
+pub live composition: Composition? = match (@first, @second) {
+  (some(f), some(g)) if obstacle(f.start, g.start) is none => compose(f.start, g.start)
+  else => none
+}
+
+pub live composite = @composition.map(made => reduce(made.composite))
+
+// The reduction that a close-up follows.
+pub live followed = if @topic is :compose { @composite } else { @first }
+
 // The reductions whose roots are hopping in the picture.
 pub live on_stage: List<Reduction> = match @topic {
   :reduce => [@first].filter_map(it => it)
   :compare => [@first, @second].filter_map(it => it)
+  :compose => [@composite].filter_map(it => it)
   :census => []
 }
 

@@ -4,8 +4,8 @@ import ../rules/reduction { Move }
 import ./notation { integer }
 
 // `next` is the move that is made from this form, or none if it's reduced.
-pub fn of_step(form: Form, next: Move?) -> Text {
-  move = next else return of_reduced(form)
+pub fn of_step(form: Form, next: Move?, name: Str = "f") -> Text {
+  move = next else return of_reduced(form, name)
   match move {
     :shift(k) => of_shift(form, k)
     :flip => of_flip(form)
@@ -33,12 +33,12 @@ fn of_flip(form: Form) -> Text {
   "{reason} Replacing (x, y) by (−y, x) swaps a with c, negates b and sends τ to −1/τ."
 }
 
-fn of_reduced(form: Form) -> Text {
+fn of_reduced(form: Form, name: Str) -> Text {
   place = if form.b == form.a or form.a == form.c {
     "The root is on the boundary of the golden tile, where the form with b ≥ 0 is the one kept."
   } else {
     "|b| < a < c, so the root is inside the golden tile."
   }
 
-  "{place} No other reduced form is equivalent to f."
+  "{place} No other reduced form is equivalent to {name}."
 }

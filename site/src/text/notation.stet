@@ -1,4 +1,5 @@
 // Writes numbers, forms and moves as a textbook would.
+import ../rules/composition { Bilinear }
 import ../rules/form { Form }
 import ../rules/matrix { Matrix }
 import ../rules/reduction { Move }
@@ -14,12 +15,18 @@ pub fn fraction(top: Int, bottom: Int) -> Text {
 
 pub fn triple(form: Form) -> Text { "({form.a}, {integer(form.b)}, {form.c})" }
 
-pub fn polynomial(form: Form) -> Text { sum_of([form.a, form.b, form.c], ["x²", "xy", "y²"]) }
+pub fn polynomial(form: Form, x: Str = "x", y: Str = "y") -> Text {
+  sum_of([form.a, form.b, form.c], ["{x}²", "{x}{y}", "{y}²"])
+}
+
+pub fn bilinear(sum: Bilinear) -> Text {
+  sum_of([sum.xz, sum.xw, sum.yz, sum.yw], ["xz", "xw", "yz", "yw"])
+}
 
 pub fn linear(of_x: Int, of_y: Int) -> Text { sum_of([of_x, of_y], ["x", "y"]) }
 
-pub fn substitution(matrix: Matrix) -> Text {
-  "f({linear(matrix.p, matrix.q)}, {linear(matrix.r, matrix.s)})"
+pub fn substitution(matrix: Matrix, name: Str = "f") -> Text {
+  "{name}({linear(matrix.p, matrix.q)}, {linear(matrix.r, matrix.s)})"
 }
 
 // Writes (−b + √D) / 2a. It isn't put in lowest terms, so that D can be seen at every step.

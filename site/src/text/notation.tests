@@ -10,3 +10,5 @@ expect root(form_of(2, 1, 3)) == "(−1 + √−23) / 4"
 expect root(form_of(1, 0, 1)) == "√−4 / 2"
 expect [generator(:flip), generator(:shift(1)), generator(:shift(-120))] == ["S", "T", "T⁻¹²⁰"]
 expect [group([]), group([4]), group([2, 3190])] == ["trivial", "C₄", "C₂ × C₃₁₉₀"]
+expect polynomial(form_of(2, -1, 3), x: "z", y: "w") == "2z² − zw + 3w²"
+expect bilinear(Bilinear { xz: 2, xw: -1, yz: 0, yw: -3 }) == "2xz − xw − 3yw"

@@ -1,12 +1,8 @@
 import icons { Icon }
 
 import ../rules/form { Form }
-import ../rules/reduction { Reduction }
-import ../state/playback
 import ../state/study
-import ../text/explanation
-import ../text/notation
-import ./matrix_box { MatrixBox }
+import ./current_step { CurrentStep }
 
 data Example { key label: Text, form: Form }
 
@@ -27,37 +23,5 @@ pub view ReducePanel() {
       <Icon name={icons.shuffle}/> "Scramble f"
     </button>
   </div>
-  if study.first is some(reduction) { <CurrentStep reduction={reduction}/> }
-}
-
-view CurrentStep(reduction: Reduction) {
-  live step = reduction.steps[playback.step]
-  live next = reduction.steps.get(playback.step + 1)?.move
-
-  <section class="card stack" aria-label="This step">
-    <h2 id="polynomial">{notation.polynomial(@step.form)}</h2>
-    <dl class="facts">
-      <dt>"Equals"</dt>
-      <dd id="substitution">{notation.substitution(@step.matrix)}</dd>
-      <dt>"Matrix so far"</dt>
-      <dd id="matrix">
-        <MatrixBox matrix={@step.matrix}/>
-        <small class="muted">"det = {@step.matrix.determinant()}"</small>
-      </dd>
-      <dt>"Discriminant"</dt>
-      <dd id="discriminant">{notation.integer(@step.form.discriminant())}</dd>
-      <dt>"Root τ"</dt>
-      <dd id="root">{notation.root(@step.form)}</dd>
-    </dl>
-    <p id="explanation" class="remark" class.golden={@next is none}>
-      <strong>
-        match @next {
-          some(:shift(_)) => "Next, shift. "
-          some(:flip) => "Next, flip. "
-          none => "Reduced. "
-        }
-      </strong>
-      {explanation.of_step(@step.form, @next)}
-    </p>
-  </section>
+  if study.first is some(reduction) { <CurrentStep name="f" reduction={reduction}/> }
 }

@@ -15,6 +15,11 @@ pub view Routes(f: Reduction?, g: Reduction? = none) {
   <Markers marks={@marks}/>
 }
 
+pub view CompositeRoute(reduction: Reduction) {
+  <Route name="F" reduction={reduction}/>
+  <Markers marks={[mark_of("F", reduction)]}/>
+}
+
 view Route(name: Literal, reduction: Reduction) {
   live stops = reduction.steps.map(step => root_of(step.form))
   live index = min(playback.step, reduction.move_count())

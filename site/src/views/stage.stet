@@ -4,8 +4,10 @@ import ../state/study
 import ./census_roots { CensusRoots }
 import ./census_table { CensusTable }
 import ./chain { Chain }
+import ./current_step { CurrentStep }
+import ./identity { Identity }
 import ./plane { Plane }
-import ./route { Routes }
+import ./route { CompositeRoute, Routes }
 import ./transport { Transport }
 
 pub view ReduceStage() {
@@ -31,6 +33,20 @@ pub view CompareStage() {
   <Transport/>
   if study.first is some(reduction) { <Chain name="f" reduction={reduction}/> }
   if study.second is some(reduction) { <Chain name="g" reduction={reduction}/> }
+}
+
+pub view ComposeStage() {
+  <Plane label="The route of the composite's root through the tiled upper half-plane">
+    if study.composite is some(reduction) { <CompositeRoute reduction={reduction}/> }
+  </Plane>
+  <Transport/>
+  if (study.composition, study.composite) is (some(made), some(reduction)) {
+    <Chain name="F" reduction={reduction}/>
+    <div class="working">
+      <Identity made={made}/>
+      <CurrentStep name="F" reduction={reduction}/>
+    </div>
+  }
 }
 
 pub view CensusStage() {

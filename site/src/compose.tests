@@ -1,0 +1,126 @@
+import test_tabs { BrowserTab, css, wait }
+
+import ./reading { enter, fields_of, is_marked_at, open, text_of }
+
+with test_tabs
+
+const large_pair = "f=287399746_191122611_31774430&g=1776_1771_1810"
+
+fn open_pair(forms: Str) -> BrowserTab { open("/?topic=compose&{forms}") }
+
+// Returns F, the product, and the orders of f, g and the product.
+fn answer(tab: BrowserTab) -> Text {
+  ["#composite", "#product", ".outcome small"].map(part => text_of(tab, part)).join(" ")
+}
+
+fn sums(tab: BrowserTab) -> List<Text> { tab.texts(css("#big-x, #big-y")) }
+
+test "Compose follows Compare, shares its forms and has its own link" {
+  tab = open("/?topic=compare")
+  expect tab.texts(css("[role=tab]")) == ["Reduce", "Compare", "Compose", "All reduced forms"]
+  enter(tab, "g", 1, 1, 6)
+  tab.click("Compose")
+  wait(1s)
+  expect fields_of(tab, "g") == ["1", "1", "6"] and text_of(tab, "#product") == "Product (2, 1, 3)"
+  expect tab.address() == "/?topic=compose&f=24_-67_47&g=1_1_6"
+}
+
+test "the opening pair's product shows at once, with the identity behind it" {
+  tab = open("/?topic=compose")
+  expect text_of(tab, ".outcome span") == "(2, 1, 3) (2, 1, 3) (2, −1, 3)"
+  expect answer(tab) == "(4, −3, 2) Product (2, −1, 3) order 3 order 3 order 3"
+  expect text_of(tab, "#identity") == "(2x² + xy + 3y²)(2z² + zw + 3w²) = 4X² − 3XY + 2Y²"
+  expect sums(tab) == ["X = xz + xw + yz − yw", "Y = 2xw + 2yz + yw"]
+}
+
+test "F's reduction plays as f's does in Reduce" {
+  tab = open("/?topic=compose")
+  expect text_of(tab, ".chain small") == "start of F flip S shift T⁻¹"
+  expect text_of(tab, ".chain .triple") == "(4, −3, 2) (2, 3, 4) (2, −1, 3)"
+  expect text_of(tab, ".chain .matrix span") == "1 0 0 1 0 −1 1 0 0 −1 1 −1"
+  expect is_marked_at(tab, "F", 0.375, 0.599)
+  tab.press("right")
+  wait(2s)
+  expect is_marked_at(tab, "F", -0.75, 1.199) and text_of(tab, "#substitution") == "F(−y, x)"
+  tab.press("p")
+  wait(2s)
+  expect is_marked_at(tab, "F", 0.25, 1.199) and text_of(tab, "#progress") == "Step 2 of 2"
+  expect text_of(tab, "#explanation").ends_with("No other reduced form is equivalent to F.")
+
+  // This F has no moves, so the last step of the one before can't linger.
+  enter(tab, "g", 1, 1, 6)
+  expect text_of(tab, ".chain .triple") == "(2, 1, 3)" and tab.is_disabled("Play")
+}
+
+test "forms on opposite walls multiply to the principal one" {
+  tab = open_pair("f=2_-2_3&g=3_2_2")
+  expect text_of(tab, ".outcome span") == "(2, 2, 3) (2, 2, 3) (1, 0, 5)"
+  expect answer(tab) == "(1, 0, 5) Product (1, 0, 5) order 2 order 2 order 1"
+  expect sums(tab) == ["X = 2xz + xw + yz − 2yw", "Y = xw + yz + yw"]
+}
+
+test "f and g keep their own places in the identity, and their own orders" {
+  tab = open_pair("f=2_0_7&g=3_-2_5")
+  expect text_of(tab, ".outcome > *") == "(2, 0, 7) order 2 (3, −2, 5) order 4 (3, 2, 5) order 4"
+  expect text_of(tab, "#identity") == "(2x² + 7y²)(3z² − 2zw + 5w²) = 6X² + 4XY + 3Y²"
+  expect sums(tab) == ["X = xz − xw − yz − 2yw", "Y = 2xw + 3yz − yw"]
+  expect tab.texts(css("#m-and-e span")) == ["m = (b + b′)/2 = −1", "e = gcd(a, a′, m) = 1"]
+}
+
+test "a large pair is exact, and the camera follows its deep root" {
+  set_time_limit(120s)
+  tab = open_pair(large_pair)
+  expect text_of(tab, ".outcome span") == "(1783, 1753, 1794) (1776, 1771, 1810) (193, 169, 12630)"
+  expect answer(tab)
+    == "(3166608, 911083, 65534) Product (193, 169, 12630) order 6372 order 6372 order 1062"
+  expect sums(tab) == ["X = xz − 256xw − 255yz − 254yw", "Y = 1783xw + 1776yz + 1762yw"]
+  expect text_of(tab, "#progress, .chain li:last-child .matrix span") == "Step 0 of 4 −1 −17 7 118"
+  expect tab.attribute("Follow the root", "aria-pressed") == "true"
+  tab.click("Play")
+  for _ in 0..6 {
+    expect tab.attribute(css(".marker.form-F"), "transform") == "translate(450.0 258.5)"
+    wait(1s)
+  }
+}
+
+test "a pair that can't be composed gets one sentence, and nothing is worked out" {
+  set_time_limit(120s)
+  tab = open_pair("f=1_0_2500000&g=1_0_2500000")
+  worked = css("#composite, #product, .outcome, #identity, .chain, .marker, #polynomial")
+  expect text_of(tab, ".alert, #product") == "Product (1, 0, 2500000)"
+  for (forms, sentence) in [
+    ("f=2_2_2&g=1_0_1", "The discriminants, −12 and −4, differ."),
+    ("f=1_0_9&g=3_0_3", "The form g has the common factor 3."),
+    ("f=2_0_18&g=3_0_12", "The form f has the common factor 2."),
+    ("f=1_0_4000000&g=2000_0_2000", "The form g has the common factor 2000."),
+    ("f=1_0_2500001&g=1_0_2500001", "D = −10000004 is past the limit."),
+    ("g=2_1", "The form g in this link couldn't be read."),
+    ("f=1_5_1&g=2_2_2", "Here b² − 4ac > 0"),
+  ] {
+    tab.visit("/?topic=compose&{forms}")
+    expect tab.texts(css(".alert")) is [only] and only.starts_with(sentence)
+    expect tab.count(worked) == 0 and tab.is_disabled("Play")
+  }
+}
+
+test "each example has the product that was worked by hand" {
+  set_time_limit(120s)
+  tab = open_pair("f=&g=")
+  for (example, product) in [
+    ("A square", "(2, −1, 3)"), ("Cyclic −56", "(2, 0, 7)"), ("Not cyclic −84", "(5, 4, 5)"),
+    ("A large group", "(193, 169, 12630)"),
+  ] {
+    tab.click(example)
+    expect text_of(tab, "#product") == "Product {product}"
+  }
+}
+
+test "no tile is offered or picked, by the pointer or the keys" {
+  tab = open("/?topic=compose")
+  tab.point_at(css("#plane"), 300, 100)
+  expect tab.count(css("#offer")) == 0
+  tab.pointer_down()
+  tab.pointer_up()
+  tab.press_in(css(".keys"), "enter")
+  expect fields_of(tab, "f") + fields_of(tab, "g") == ["24", "-67", "47", "9", "25", "18"]
+}

@@ -1,0 +1,74 @@
+import ../rules/classes { max_listed }
+import ../rules/composition { Composition, Obstacle, obstacle, order }
+import ../rules/form { Form }
+import ../state/study
+import ../text/notation
+import ./form_fields { FormFields }
+
+data Example { key label: Text, f: Form, g: Form }
+
+const examples: List<Example> = [
+  Example { label: "A square", f: study.opening_form, g: study.opening_rival },
+  Example { label: "Cyclic −56", f: Form { a: 3, b: 2, c: 5 }, g: Form { a: 3, b: 2, c: 5 } },
+  Example { label: "Not cyclic −84", f: Form { a: 2, b: 2, c: 11 }, g: Form { a: 3, b: 0, c: 7 } },
+  Example {
+    label: "A large group",
+    f: Form { a: 1783, b: 1753, c: 1794 },
+    g: Form { a: 1776, b: 1771, c: 1810 },
+  },
+]
+
+pub view ComposePanel() {
+  <FormFields name="g" input={study.second_input} on.enter={study.enter_second(value)}/>
+  <div class="examples" role="group" aria-label="Examples">
+    for example in examples {
+      <button class="small" on.click={study.show_both(example.f, example.g)}>
+        {example.label}
+      </button>
+    }
+  </div>
+  if (study.first, study.second) is (some(f), some(g)) and obstacle(f.start, g.start) is some(why) {
+    <p class="alert warning" role="alert">{objection(why, f.start, g.start)}</p>
+  }
+  if (study.composition, study.composite) is (some(made), some(reduction)) {
+    <Product made={made} product={reduction.end().form}/>
+  }
+}
+
+view Product(made: Composition, product: Form) {
+  <section class="card stack" aria-label="Product">
+    <h2 id="product" aria-live="polite">"Product {notation.triple(product)}"</h2>
+    <dl class="facts">
+      <Member label="f reduces to" form={made.first}/>
+      <Member label="g reduces to" form={made.second}/>
+      <dt>"Composite F"</dt>
+      <dd id="composite">{notation.triple(made.composite)}</dd>
+      <Member label="F reduces to" form={product}/>
+    </dl>
+  </section>
+}
+
+view Member(label: Str, form: Form) {
+  <dt>{label}</dt>
+  <dd class="outcome">
+    <span>{notation.triple(form)}</span>
+    <small class="muted">"order {order(form)}"</small>
+  </dd>
+}
+
+fn objection(why: Obstacle, f: Form, g: Form) -> Text {
+  (of_f, of_g) = (notation.integer(f.discriminant()), notation.integer(g.discriminant()))
+  match why {
+    :other_discriminant =>
+      "The discriminants, {of_f} and {of_g}, differ. Only forms of one discriminant are composed."
+    :factor_of_first(factor) => not_primitive("f", factor)
+    :factor_of_second(factor) => not_primitive("g", factor)
+    :past_limit =>
+      "D = {of_f} is past the limit. This page composes forms only down to "
+        + "D = −{max_listed.with_commas()}."
+  }
+}
+
+fn not_primitive(name: Str, factor: Int) -> Text {
+  "The form {name} has the common factor {factor}. Only primitive forms are composed."
+}
