@@ -13,7 +13,7 @@
   --gold: #f3c35b;
   --first: #ff8a70;
   --second: #6fe3e1;
-  --composite: #c3f08a;
+  --composite: #a9e065;
   --ink: var(--chalk);
 }
 

@@ -30,4 +30,5 @@ header :global([role="tab"]) { font-size: 1rem }
   .panel, .stage { display: contents }
   .workspace :global(.card) { order: 1 }
   .workspace :global(.chain) { order: 2 }
+  .workspace :global(.identity) { order: 3 }
 }

@@ -52,6 +52,25 @@ test "F's reduction plays as f's does in Reduce" {
   expect text_of(tab, ".chain .triple") == "(2, 1, 3)" and tab.is_disabled("Play")
 }
 
+test "the reduced roots of f and g stay marked while F hops" {
+  tab = open_pair("f=7_0_2&g=3_4_6")
+  for _ in 0..3 {
+    expect is_marked_at(tab, "f", 0.0, 1.871) and is_marked_at(tab, "g", 0.333, 1.247)
+    expect tab.count(css(".arrow")) == 0 and tab.count(css(".caption")) == 1
+    tab.press("right")
+    wait(2s)
+  }
+}
+
+test "a root that's out of view waits at the edge, until Whole route brings it in" {
+  // The root of f is 790 high, and the route of F stays below 2.
+  tab = open_pair("f=2_1_1247994&g=1201_275_2094")
+  expect tab.attribute(css(".form-f .arrow"), "transform") == "rotate(-90)"
+  tab.click("Whole route")
+  wait(3s)
+  expect tab.count(css(".arrow")) == 0 and tab.count(css(".pin")) == 3
+}
+
 test "forms on opposite walls multiply to the principal one" {
   tab = open_pair("f=2_-2_3&g=3_2_2")
   expect text_of(tab, ".outcome span") == "(2, 2, 3) (2, 2, 3) (1, 0, 5)"

@@ -160,3 +160,31 @@ test "a listed form's marker and caption keep clear of f's" {
     expect_uncrowded(tab, ["f"])
   }
 }
+
+fn expect_three_letters(tab: BrowserTab) {
+  expect tab.texts(css(".letter")) == ["f", "g", "F"]
+  expect_legible(tab, ".letter")
+  expect_uncrowded(tab, ["f", "g", "F"])
+}
+
+test "in Compose, all three letters can be read where roots are shared" {
+  set_time_limit(120s)
+  tab = open_at(each(390, 1280), "")
+  for forms in ["f=2_-2_3&g=3_2_2", "f=1_0_2500000&g=1_0_2500000", "f=2_1_3&g=1_1_6"] {
+    tab.visit("/?topic=compose&{forms}")
+    expect_three_letters(tab)
+  }
+}
+
+test "in Compose, they can be read all through every hop, even in a close-up" {
+  set_time_limit(3m)
+  forms = each("f=3_2_5&g=2_0_7", "f=1783_1753_1794&g=1776_1771_1810")
+  tab = open_at(each(390, 1280), "topic=compose&{forms}")
+  tab.click("Play")
+  while tab.is_visible("Pause") {
+    expect_three_letters(tab)
+    wait(800ms)
+  }
+
+  expect_three_letters(tab)
+}

@@ -23,6 +23,12 @@ fn Area.overlaps(self, other: Area) -> Bool {
     and other.top < @top + @height
 }
 
+// Returns the nearest place where a disc shows in full, with room for an arrow beside it.
+pub fn held_in(frame: Frame, root: Pixel) -> Pixel {
+  margin = 2.0 * disc_radius
+  Pixel { x: root.x.clamp(margin, frame.width - margin), y: max(root.y, margin) }
+}
+
 // Returns the center of each root's disc. That's the root, unless some have to stand side by side.
 pub fn discs_for(frame: Frame, roots: [Pixel]) -> List<Pixel> {
   (one, other) = close_pair(roots, disc_spacing) else return roots

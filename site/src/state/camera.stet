@@ -31,7 +31,7 @@ task watch_window {
 
 live frame = frame_for(@window_width <= 640, study.topic)
 live sights = if study.topic is :census { listed_roots() } else { landmarks_of_routes() }
-live overview = @frame.showing(@sights)
+live overview = @frame.showing(@sights + composed_roots())
 
 live is_deep = study.topic is :reduce | :compose
   and @sights.any(sight => sight.y * @overview.scale() < least_clearance_pixels)
@@ -59,6 +59,12 @@ table frame_for(is_phone: Bool, topic: Topic) -> Frame {
 
 fn landmarks_of_routes() -> List<Point> {
   study.on_stage.flat_map(reduction => landmarks(reduction))
+}
+
+fn composed_roots() -> List<Point> {
+  if study.topic is not :compose { return [] }
+  made = study.composition else return []
+  [root_of(made.first), root_of(made.second)]
 }
 
 // In a long list a few roots are far above the rest, and showing those would hide all the others.

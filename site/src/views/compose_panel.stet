@@ -4,6 +4,7 @@ import ../rules/form { Form }
 import ../state/study
 import ../text/notation
 import ./form_fields { FormFields }
+import ./identity { Identity }
 
 data Example { key label: Text, f: Form, g: Form }
 
@@ -32,6 +33,7 @@ pub view ComposePanel() {
   }
   if (study.composition, study.composite) is (some(made), some(reduction)) {
     <Product made={made} product={reduction.end().form}/>
+    <Identity made={made}/>
   }
 }
 
@@ -63,9 +65,8 @@ fn objection(why: Obstacle, f: Form, g: Form) -> Text {
       "The discriminants, {of_f} and {of_g}, differ. Only forms of one discriminant are composed."
     :factor_of_first(factor) => not_primitive("f", factor)
     :factor_of_second(factor) => not_primitive("g", factor)
-    :past_limit =>
-      "D = {of_f} is past the limit. This page composes forms only down to "
-        + "D = −{max_listed.with_commas()}."
+    :past_limit => "D = {of_f} is past the limit. This page composes forms only down to "
+      + "D = −{max_listed.with_commas()}."
   }
 }
 

@@ -3,7 +3,7 @@ import ../text/notation { bilinear, integer, polynomial }
 
 // Why F is the composite.
 pub view Identity(made: Composition) {
-  <section class="card stack" aria-label="Why F is the composite">
+  <section class="identity card stack" aria-label="Why F is the composite">
     <h2>"Why F is the composite"</h2>
     <p>"For all x, y, z and w, the two reduced forms multiply to make F:"</p>
     <p id="identity" class="remark math">

@@ -1,6 +1,7 @@
 .pin { fill: var(--chalk) }
 .halo { fill: var(--ink); opacity: 0.28 }
 .disc { fill: var(--ink); stroke: var(--night); stroke-width: 2 }
+.arrow { fill: var(--ink); stroke: var(--night) }
 .letter { fill: var(--night); font-size: 15px; font-style: italic; text-anchor: middle }
 .form-g .letter { translate: 0 -2px }
 

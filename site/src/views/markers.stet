@@ -1,4 +1,4 @@
-import ../geometry/crowding { Area, area_of_caption, area_of_disc, disc_radius, discs_for }
+import ../geometry/crowding { Area, area_of_caption, area_of_disc, disc_radius, discs_for, held_in }
 import ../geometry/point { Point }
 import ../geometry/viewport { Pixel, Viewport }
 import ../rules/form { Form }
@@ -8,47 +8,78 @@ import ../text/notation
 // A caption's baseline is this far below the top of its area.
 const ascent = 20.0
 
-// A root, with the letter and the form that label it.
-pub data Mark { name: Literal, point: Point, form: Form }
+// A root, with the letter and the form that label it. One that has no form is a landmark, which
+// waits at the picture's edge while its root is out of view.
+pub data Mark { name: Literal, point: Point, form: Form? }
 
-data Placed { name: Literal, root: Pixel, disc: Pixel, caption: Text, area: Area }
+// `bearing` is the way from a disc at the edge to its root, in degrees.
+data Placed { name: Literal, root: Pixel, disc: Pixel, bearing: F64? }
+data Caption { name: Literal, text: Text, area: Area }
 
 // Draw this after the routes. The captions come last of all, so that nothing is drawn over them.
 pub view Markers(marks: [Mark]) {
-  live placed = place(camera.viewport, marks.filter(mark => camera.viewport.shows(mark.point)))
+  live shown = marks.filter(mark => mark.form is none or camera.viewport.shows(mark.point))
+  live placed = place(camera.viewport, @shown)
 
+  // These show where the roots are when their discs have moved aside.
+  for at, mark in @placed key at {
+    if mark.bearing is none {
+      <circle class="pin" cx={mark.root.x} cy={mark.root.y} r="3.5"/>
+    }
+  }
   for at, mark in @placed key at {
     <g
       class="marker form-{mark.name}"
       transform="translate({mark.root.x.to_fixed(1)} {mark.root.y.to_fixed(1)})"
     >
-      // This shows where the root is when its disc has moved aside.
-      <circle class="pin" r="3.5"/>
       <g transform="translate({(mark.disc.x - mark.root.x).to_fixed(1)} 0)">
-        <circle class="halo" r="17"/>
+        if mark.bearing is some(degrees) {
+          <path class="arrow" transform="rotate({degrees.to_fixed(0)})" d="M14 -6L23 0L14 6z"/>
+        } else {
+          <circle class="halo" r="17"/>
+        }
         <circle class="disc" r={disc_radius}/>
         <text class="letter" y="4">{mark.name}</text>
       </g>
     </g>
   }
-  for at, mark in @placed key at {
-    <text class="caption outlined form-{mark.name}" x={mark.area.left} y={mark.area.top + ascent}>
-      {mark.caption}
+  for at, caption in captions(camera.viewport, @shown, @placed) key at {
+    <text
+      class="caption outlined form-{caption.name}"
+      x={caption.area.left}
+      y={caption.area.top + ascent}
+    >
+      {caption.text}
     </text>
   }
 }
 
 fn place(viewport: Viewport, marks: [Mark]) -> List<Placed> {
-  roots = marks.map(mark => viewport.pixel(mark.point))
-  discs = discs_for(viewport.frame, roots)
-  var taken = discs.map(disc => area_of_disc(disc))
-  var placed = List<Placed>()
-  for at, mark in marks {
-    caption = notation.triple(mark.form)
-    area = area_of_caption(viewport.frame, discs[at], caption.char_count(), mark.name == "g", taken)
-    taken.push(area)
-    placed.push(Placed { name: mark.name, root: roots[at], disc: discs[at], caption, area })
+  var placed = marks.map(mark => alone(viewport, mark))
+  for at, disc in discs_for(viewport.frame, placed.map(mark => mark.root)) {
+    placed[at].disc = disc
   }
 
   placed
+}
+
+fn alone(viewport: Viewport, mark: Mark) -> Placed {
+  pixel = viewport.pixel(mark.point)
+  root = if mark.form is none { held_in(viewport.frame, pixel) } else { pixel }
+  degrees = (pixel.y - root.y).atan2(pixel.x - root.x).to_degrees()
+  Placed { name: mark.name, root, disc: root, bearing: if root == pixel { none } else { degrees } }
+}
+
+fn captions(viewport: Viewport, marks: [Mark], placed: [Placed]) -> List<Caption> {
+  var taken = placed.map(mark => area_of_disc(mark.disc))
+  var found = List<Caption>()
+  for at, mark in marks {
+    text = notation.triple(mark.form else continue)
+    is_below = mark.name == "g"
+    area = area_of_caption(viewport.frame, placed[at].disc, text.char_count(), is_below, taken)
+    taken.push(area)
+    found.push(Caption { name: mark.name, text, area })
+  }
+
+  found
 }

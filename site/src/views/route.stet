@@ -1,6 +1,7 @@
 import ../geometry/geodesic { path_through }
 import ../geometry/point { root_of }
 import ../geometry/tiling { Tile }
+import ../rules/composition { Composition }
 import ../rules/reduction { Reduction }
 import ../state/camera
 import ../state/playback
@@ -15,9 +16,16 @@ pub view Routes(f: Reduction?, g: Reduction? = none) {
   <Markers marks={@marks}/>
 }
 
-pub view CompositeRoute(reduction: Reduction) {
+// The hops of a composite's root, among the roots of the two forms that made it.
+pub view CompositeRoute(made: Composition, reduction: Reduction) {
+  live marks = [
+    Mark { name: "f", point: root_of(made.first), form: none },
+    Mark { name: "g", point: root_of(made.second), form: none },
+    mark_of("F", reduction),
+  ]
+
   <Route name="F" reduction={reduction}/>
-  <Markers marks={[mark_of("F", reduction)]}/>
+  <Markers marks={@marks}/>
 }
 
 view Route(name: Literal, reduction: Reduction) {

@@ -5,7 +5,6 @@ import ./census_roots { CensusRoots }
 import ./census_table { CensusTable }
 import ./chain { Chain }
 import ./current_step { CurrentStep }
-import ./identity { Identity }
 import ./plane { Plane }
 import ./route { CompositeRoute, Routes }
 import ./transport { Transport }
@@ -37,15 +36,14 @@ pub view CompareStage() {
 
 pub view ComposeStage() {
   <Plane label="The route of the composite's root through the tiled upper half-plane">
-    if study.composite is some(reduction) { <CompositeRoute reduction={reduction}/> }
+    if (study.composition, study.composite) is (some(made), some(reduction)) {
+      <CompositeRoute made={made} reduction={reduction}/>
+    }
   </Plane>
   <Transport/>
-  if (study.composition, study.composite) is (some(made), some(reduction)) {
+  if study.composite is some(reduction) {
     <Chain name="F" reduction={reduction}/>
-    <div class="working">
-      <Identity made={made}/>
-      <CurrentStep name="F" reduction={reduction}/>
-    </div>
+    <CurrentStep name="F" reduction={reduction}/>
   }
 }
 
