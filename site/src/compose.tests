@@ -143,3 +143,64 @@ test "no tile is offered or picked, by the pointer or the keys" {
   tab.press_in(css(".keys"), "enter")
   expect fields_of(tab, "f") + fields_of(tab, "g") == ["24", "-67", "47", "9", "25", "18"]
 }
+
+test "Inverse of f makes the product principal" {
+  tab = open("/?topic=compose")
+  tab.click("Inverse of f")
+  expect fields_of(tab, "g") == ["2", "-1", "3"] and fields_of(tab, "f") == ["24", "-67", "47"]
+  expect answer(tab) == "(1, 1, 6) Product (1, 1, 6) order 3 order 3 order 1"
+  expect sums(tab) == ["X = 2xz − xw − 3yw", "Y = xw + yz"]
+}
+
+test "Inverse of f needs only an f that Reduce accepts" {
+  (forms, g) = each(
+    ("f=2_1_3&g=2_1", "2 -1 3"),
+    ("f=4_2_6&g=1_0_1", "4 -2 6"),
+    ("f=999999999_7_1000000000", "999999999 -7 1000000000"),
+  )
+
+  tab = open_pair(forms)
+  expect tab.is_disabled("Use product as f")
+  tab.click("Inverse of f")
+  expect fields_of(tab, "g").join(" ") == g
+  tab.type("a of f", "")
+  expect tab.is_disabled("Inverse of f")
+}
+
+test "Use product as f keeps multiplying by g, and Back undoes one click" {
+  tab = open_pair("f=3_2_5&g=3_2_5")
+  expect answer(tab) == "(9, −4, 2) Product (2, 0, 7) order 4 order 4 order 2"
+  for product in ["(3, −2, 5)", "(1, 0, 14)"] {
+    tab.click("Next")
+    tab.click("Use product as f")
+    expect text_of(tab, "#product") == "Product {product}" and tab.is_focused("Use product as f")
+  }
+
+  tab.back()
+  wait(3s)
+  expect text_of(tab, "[role=tab][aria-selected=true], #composite") == "Compose (6, −4, 3)"
+  expect fields_of(tab, "f") + fields_of(tab, "g") == ["2", "0", "7", "3", "2", "5"]
+  expect text_of(tab, "#progress").starts_with("Step 0") and tab.is_visible("Play")
+}
+
+test "a listed form can be composed with f, and three Backs return to the list" {
+  tab = open("/?topic=census&f=2_2_11")
+  tab.click("Show (3, 0, 7)")
+  tab.click("Compose with f")
+  expect text_of(tab, "#product, #composite") == "Product (5, 4, 5) (6, 6, 5)"
+  tab.click("Use product as f")
+  tab.click("Inverse of f")
+  expect fields_of(tab, "g") == ["5", "4", "5"]
+  expect text_of(tab, "#product, #composite") == "Product (1, 0, 21) (25, 4, 1)"
+  for _ in 0..3 { tab.back() }
+  expect text_of(tab, "#class-group, #genera") == "C₂ × C₂ 4 genera"
+  expect fields_of(tab, "f") == ["2", "2", "11"]
+}
+
+test "only a primitive form is offered for composing" {
+  tab = open("/?topic=census&d=-36")
+  tab.click("Show (2, 2, 5)")
+  expect tab.is_visible("Compose with f")
+  tab.click("Show (3, 0, 3)")
+  expect tab.is_visible("Compare with f") and not tab.is_visible("Compose with f")
+}

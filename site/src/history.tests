@@ -82,7 +82,7 @@ fn expect_one_step(tab: BrowserTab, change: fn()) {
 
 test "in each tab, every example is one step, whatever was in the fields" {
   set_time_limit(3m)
-  topic = each("reduce", "compare", "census")
+  topic = each("reduce", "compare", "compose", "census")
   tab = open_after_another("topic={topic}&f=%2B31_24_5%20&{each("g=7_-_%255F&d=", "g=7&d=4%0A7")}")
   examples = tab.texts(css(".examples button"))
   expect examples.size >= 4
@@ -93,11 +93,23 @@ test "in each tab, every example is one step, whatever was in the fields" {
 test "each use of a listed form is one step" {
   set_time_limit(120s)
   tab = open_after_another("topic=census&f=5_&d=-47")
-  for button in ["Use as f", "Compare with f"] {
+  for button in ["Use as f", "Compare with f", "Compose with f"] {
     tab.click("Show (3, −1, 4)")
     expect_one_step(tab, () => tab.click(button))
   }
 
+  expect_no_step_left(tab)
+}
+
+test "each of Compose's buttons is one step, unless it leaves the fields alone" {
+  set_time_limit(120s)
+  tab = open_after_another("topic=compose&d=-47")
+  for button in ["Use product as f", "Inverse of f"] {
+    expect_one_step(tab, () => tab.click(button))
+  }
+
+  for name in ["f", "g"] { enter(tab, name, 1, 1, 6) }
+  for button in ["Use product as f", "Inverse of f"] { tab.click(button) }
   expect_no_step_left(tab)
 }
 

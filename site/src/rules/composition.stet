@@ -121,6 +121,14 @@ pub fn product(f: Form, g: Form) -> Form {
   reduce(compose(f, g).composite).end().form
 }
 
+pub fn inverse(f: Form) -> Form {
+  claim result == reduce(Form { ..f, b: -f.b }).end().form
+  claim result.is_reduced() and result.discriminant() == f.discriminant()
+  claim never panics
+
+  reduce(Form { ..f, b: -f.b }).end().form
+}
+
 // Returns the reduced forms of f, f², f³ and so on, as far as the first that's principal.
 pub fn powers(f: Form) -> List<Form> {
   require obstacle(f, f) is none

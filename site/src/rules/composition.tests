@@ -65,10 +65,16 @@ test "the powers of a form come round to the principal one" {
   expect order(form_of(1776, 1771, 1810)) == 6372 and order(form_of(193, 169, 12_630)) == 1062
 }
 
+test "an inverse is reduced, on the boundary too" {
+  expect inverse(form_of(24, -67, 47)) == form_of(2, -1, 3)
+  expect inverse(form_of(5, 4, 5)) == form_of(5, 4, 5)
+  expect inverse(form_of(2, 2, 3)) == form_of(2, 2, 3)
+}
+
 fn expect_group(forms: [Form]) {
   for f in forms {
     expect product(f, forms[0]) == f
-    expect product(f, form_of(f.a, -f.b, f.c)) == forms[0]
+    expect product(f, inverse(f)) == forms[0]
     for g in forms {
       both = product(f, g)
       expect both == product(g, f) and common_factor(both) == 1

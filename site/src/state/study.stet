@@ -1,5 +1,5 @@
 // The forms that are being studied, and what is being asked about them.
-import ../rules/composition { Composition, compose, obstacle }
+import ../rules/composition { Composition, compose, inverse, obstacle }
 import ../rules/form { Form }
 import ../rules/matrix { Matrix }
 import ../rules/reduction { Reduction, reduce }
@@ -67,17 +67,17 @@ pub fn enter_second(entry: Entry) {
 
 // These three are for clicks, each of which the browser's Back undoes as a whole. A form that's
 // picked from the list opens the tab where it's studied.
-pub fn show_first(form: Form) {
+pub fn show_first(form: Form, topic: Topic = :reduce) {
   address.as_step(() => {
     enter_first(Entry.showing(form))
-    open(:reduce)
+    open(topic)
   })
 }
 
-pub fn show_second(form: Form) {
+pub fn show_second(form: Form, topic: Topic = :compare) {
   address.as_step(() => {
     enter_second(Entry.showing(form))
-    open(:compare)
+    open(topic)
   })
 }
 
@@ -110,6 +110,10 @@ pub fn scramble() {
 
   show_first(form)
 }
+
+pub fn use_product() { show_first((@composite else return).end().form, topic: :compose) }
+
+pub fn invert() { show_second(inverse((@first else return).start), topic: :compose) }
 
 fn start_over() {
   camera.choose(none)
