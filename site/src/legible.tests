@@ -48,6 +48,24 @@ test "every field shows all of a coefficient of any length" {
   }
 }
 
+test "all four tabs show in full, side by side" {
+  set_time_limit(120s)
+  tab = open_at(1280, "topic=compose")
+  for width in [320, 360, 390, 441, 700, 768, 850] {
+    tab.resize(width, 900)
+    expect not tab.overflows_horizontally(css("html, [role=tablist], [role=tab]"))
+    boxes = tab.bounding_boxes(css("[role=tab]"))
+    for at in 1..4 {
+      expect boxes[at - 1].x + boxes[at - 1].width + 8.0 <= boxes[at].x
+    }
+  }
+}
+
+test "the longest composition fits a small phone" {
+  tab = open_at(320, "topic=compose&f=287399746_191122611_31774430&g=1776_1771_1810")
+  expect not tab.overflows_horizontally(css("html, .card, .remark, dd"))
+}
+
 fn expect_legible(tab: BrowserTab, selector: Str) {
   expect is_in_picture(tab, selector)
   expect is_clear_of_buttons(tab, selector)

@@ -87,10 +87,12 @@ view Notes(form: Form) {
 view Picked(form: Form) {
   <div class="row remark">
     <span class="picked math">{notation.triple(form)}</span>
-    <button class="small end" on.click={study.show_first(form)}>"Use as f"</button>
-    <button class="small" on.click={study.show_second(form)}>"Compare with f"</button>
-    if common_factor(form) == 1 {
-      <button class="small" on.click={study.show_second(form, topic: :compose)}>"Compose with f"</button>
-    }
+    <div class="row end">
+      <button class="small" on.click={study.show_first(form)}>"Use as f"</button>
+      <button class="small" on.click={study.show_second(form)}>"Compare with f"</button>
+      if common_factor(form) == 1 {
+        <button class="small" on.click={study.show_second(form, topic: :compose)}>"Compose with f"</button>
+      }
+    </div>
   </div>
 }
