@@ -101,9 +101,9 @@ test "the roots above the picture are counted" {
 test "a new discriminant starts on the first page" {
   tab = open("/?topic=census&d=-479")
   tab.click("Next page")
-  expect not tab.is_visible("principal")
+  expect not tab.is_visible(css(".badge", text: "principal"))
   tab.click("−999479")
-  expect tab.is_visible("principal")
+  expect tab.is_visible(css(".badge", text: "principal"))
 }
 
 test "Same as f brings back f's list, and only that list says what f reduces to" {

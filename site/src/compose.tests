@@ -204,3 +204,10 @@ test "only a primitive form is offered for composing" {
   tab.click("Show (3, 0, 3)")
   expect tab.is_visible("Compare with f") and not tab.is_visible("Compose with f")
 }
+
+test "the guide explains composition, order and genus" {
+  guide = text_of(open(), "footer")
+  for words in ["Their composite F is", "order is its least positive power", "share a genus when"] {
+    expect guide.contains(words)
+  }
+}

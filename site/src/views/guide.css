@@ -1,6 +1,6 @@
 footer {
   display: grid;
-  grid-template-columns: repeat(auto-fit, minmax(16rem, 1fr));
+  grid-template-columns: repeat(auto-fit, minmax(min(22rem, 100%), 1fr));
   gap: 1.25rem 2rem;
   margin-top: 1rem;
   padding-top: 1.5rem;

@@ -27,10 +27,31 @@ pub view Guide() {
       </p>
     </div>
     <div>
+      <h2>"Composition"</h2>
+      <p>
+        "Take two primitive forms of discriminant D, which reduce to (a, b, c) and (a′, b′, c′). "
+        "Let m = (b + b′)/2 and e = gcd(a, a′, m). Their composite F is the (A, B, C) of "
+        "discriminant D with A = aa′/e² and −A < B ≤ A, where B ≡ b modulo 2a/e, B ≡ b′ modulo "
+        "2a′/e, and (m/e)B ≡ (bb′ + D)/(2e) modulo 2A. A value of one form times a value of the "
+        "other is then a value of F. The product is F's reduced form."
+      </p>
+    </div>
+    <div>
+      <h2>"Order and genus"</h2>
+      <p>
+        "The product makes the primitive reduced forms a commutative group, the class group. Its "
+        "identity is the principal form, which has a = 1, and negating b gives an inverse. A "
+        "form's order is its least positive power that's in the principal class, and Cₙ is the "
+        "cyclic group of size n. Two forms share a genus when one is the other times a square. "
+        "Genera are numbered as they first appear, by a and then b, so the principal genus is 1."
+      </p>
+    </div>
+    <div>
       <h2>"Getting around"</h2>
       <p>
-        "In Reduce, click a tile to start from there. In Compare, a click places g. Drag the "
-        "picture sideways, and pinch or Ctrl-scroll to zoom. "
+        "In Reduce, click a tile to start from there. In Compare, a click places g. In Compose, "
+        "an arrow points to a root that's out of view. Drag the picture sideways, and pinch or "
+        "Ctrl-scroll to zoom. "
         <kbd>"←"</kbd>" and "<kbd>"→"</kbd>" step, and "<kbd>"P"</kbd>" plays. "
         "Or Tab to the picture, where the arrows move around and "
         <kbd>"Enter"</kbd>
