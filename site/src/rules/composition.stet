@@ -1,9 +1,12 @@
 // Gauss's composition of two forms, by Dirichlet's rule.
-import ./bezout { bezout }
+import ./bezout { bezout_of_three }
 import ./classes { common_factor, is_primitive, max_listed }
 import ./form { Form }
 import ./lemmas { value_at }
+import ./pairing { Pair, Pairing, composes, gives_factors, values_multiply }
 import ./reduction { reduce }
+
+part composition_lemmas
 
 pub type Obstacle = other_discriminant | factor_of_first(Int) | factor_of_second(Int) | past_limit
 
@@ -62,53 +65,113 @@ pub fn compose(f: Form, g: Form) -> Composition {
   claim result.first == reduce(f).end().form and result.second == reduce(g).end().form
   claim result.composite.discriminant() == f.discriminant()
   claim follows_dirichlet(result)
-  claim every x: Int {
-    every y: Int {
-      every z: Int {
-        every w: Int {
-          value_at(result.first, x, y) * value_at(result.second, z, w)
-            == value_at(result.composite, result.big_x.at(x, y, z, w), result.big_y.at(x, y, z, w))
-        }
-      }
-    }
-  }
-
+  claim composes(pairing(result.big_x, result.big_y), result.first, result.second, result.composite)
   claim terminates
   claim never panics
 
-  (first, second) = (reduce(f).end().form, reduce(g).end().form)
+  compose_reduced(reduce(f).end().form, reduce(g).end().form)
+}
+
+fn compose_reduced(first: Form, second: Form) -> Composition {
+  proved require are_in_range(first, second) and first.is_reduced() and second.is_reduced()
+  claim result.first == first and result.second == second
+  claim result.composite.discriminant() == first.discriminant()
+  claim follows_dirichlet(result)
+  claim composes(pairing(result.big_x, result.big_y), first, second, result.composite)
+  claim terminates
+  claim never panics
+
+  prove is_small(first) and is_small(second)
+  prove (first.b + second.b) % 2 == 0
   m = (first.b + second.b) / 2
   e = first.a.gcd(second.a).gcd(m)
   big_y = Bilinear { xz: 0, xw: first.a / e, yz: second.a / e, yw: m / e }
+  prove e * big_y.xw == first.a and e * big_y.yz == second.a and e * big_y.yw == m
+  big_x = fitting_x(first, second, m, e, big_y)
 
-  // These weigh a, a′ and m to make e, and so give one X that fits.
-  (of_first, of_second) = bezout(first.a, second.a)
-  (of_both, of_size) = bezout(first.a.gcd(second.a), m.abs())
-  (u, v, w) = (of_both * of_first, of_both * of_second, of_size * m.sign())
-  n = first.b - m
-  (xw, yz, yw) = (w * second.c - v * n, w * first.c + u * n, -u * second.c - v * first.c)
-
-  // Taking kY from X adds 2Ak to B, and just one k brings B into the range −A < B ≤ A.
-  (a, b) = (big_y.xw * big_y.yz, second.b - 2 * big_y.yz * xw)
-  k = (a - b).floor_div(2 * a)
-  big_x = Bilinear { xz: e, xw: xw - k * big_y.xw, yz: yz - k * big_y.yz, yw: yw - k * big_y.yw }
-  composite = Form { a, b: b + 2 * a * k, c: big_x.xw * big_x.yz - e * big_x.yw }
+  (a, b) = (big_y.xw * big_y.yz, second.b - 2 * big_y.yz * big_x.xw)
+  spec c = big_x.xw * big_x.yz - e * big_x.yw
+  prove b * b - 4 * a * c == first.discriminant()
+  prove 1 <= a <= 4_000_000
+  proof third_is_small(a, b, c)
+  prove (b * b - first.discriminant()) / (4 * a) == c
+  composite = Form { a, b, c: (b * b - first.discriminant()) / (4 * a) }
+  proof congruences_hold(first, second, composite, big_x, big_y)
   Composition { first, second, m, e, composite, big_x, big_y }
+}
+
+// Returns the X that goes with Y, and puts B in the range −A < B ≤ A.
+fn fitting_x(first: Form, second: Form, m: Int, e: Int, big_y: Bilinear) -> Bilinear {
+  proved require first.discriminant() == second.discriminant()
+    and is_small(first)
+    and is_small(second)
+  proved require 2 * m == first.b + second.b and e == first.a.gcd(second.a).gcd(m)
+  proved require (big_y.xz, e * big_y.xw, e * big_y.yz, e * big_y.yw) == (0, first.a, second.a, m)
+  claim result.xz == e and gives_factors(pairing(result, big_y), first, second)
+  claim -big_y.xw * big_y.yz < second.b - 2 * big_y.yz * result.xw <= big_y.xw * big_y.yz
+  claim terminates
+  claim never panics
+
+  (p, q, r, n) = (big_y.xw, big_y.yz, big_y.yw, first.b - m)
+  prove 1 <= p <= 2000 and 1 <= q <= 2000 and -2000 <= r <= 2000 and -2000 <= n <= 2000
+  prove e * (r * n) == e * (p * first.c - q * second.c)
+  prove r * n == p * first.c - q * second.c
+
+  // Weights that make e out of a, a′ and m give one X that fits.
+  (u, v, w) = bezout_of_three(first.a, second.a, m)
+  prove e * (u * p + v * q + w * r) == e
+  prove u * p + v * q + w * r == 1
+  prove -5_000_000 <= u <= 5_000_000 and -5_000_000 <= v <= 5_000_000
+  (xw, yz, yw) = (w * second.c - v * n, w * first.c + u * n, -u * second.c - v * first.c)
+  prove p * yz - q * xw == n and r * xw - p * yw == second.c and r * yz - q * yw == first.c
+
+  // Taking kY from X adds 2Ak to B, and just one k brings B into range.
+  prove -20_000_000_000 <= xw <= 20_000_000_000
+  k = (p * q - second.b + 2 * q * xw).floor_div(2 * p * q)
+  prove -100_000_000_000_000 <= k <= 100_000_000_000_000
+  Bilinear { xz: e, xw: xw - k * p, yz: yz - k * q, yw: yw - k * r }
+}
+
+// The identity that the page shows is true for integers of any size.
+pub proof fn identity_holds(f: Form, g: Form, x: Int, y: Int, z: Int, w: Int) {
+  require are_in_range(f, g)
+
+  spec made = compose(f, g)
+  claim value_at(made.first, x, y) * value_at(made.second, z, w)
+    == value_at(made.composite, made.big_x.at(x, y, z, w), made.big_y.at(x, y, z, w))
+
+  map = pairing(made.big_x, made.big_y)
+  values_multiply(map, made.first, made.second, made.composite, Pair { x, y }, Pair { x: z, y: w })
+}
+
+pub spec fn pairing(big_x: Bilinear, big_y: Bilinear) -> Pairing {
+  Pairing {
+    xz: Pair { x: big_x.xz, y: big_y.xz },
+    xw: Pair { x: big_x.xw, y: big_y.xw },
+    yz: Pair { x: big_x.yz, y: big_y.yz },
+    yw: Pair { x: big_x.yw, y: big_y.yw },
+  }
 }
 
 // This is the definition that the page gives. Every division in it is exact.
 pub spec fn follows_dirichlet(made: Composition) -> Bool {
   Composition { first, second, m, e, composite, big_x, big_y } = made
-  (big_a, big_b) = (composite.a, composite.b)
   2 * m == first.b + second.b
     and e == first.a.gcd(second.a).gcd(m)
-    and big_a * e * e == first.a * second.a
-    and -big_a < big_b <= big_a
-    and (big_b - first.b) % (2 * first.a / e) == 0
-    and (big_b - second.b) % (2 * second.a / e) == 0
-    and (m / e * big_b - (first.b * second.b + first.discriminant()) / (2 * e)) % (2 * big_a) == 0
+    and composite.a * e * e == first.a * second.a
+    and -composite.a < composite.b <= composite.a
+    and meets_congruences(first, second, composite, m, e)
     and big_x.xz == e
     and (big_y.xz, e * big_y.xw, e * big_y.yz, e * big_y.yw) == (0, first.a, second.a, m)
+}
+
+spec fn meets_congruences(first: Form, second: Form, composite: Form, m: Int, e: Int) -> Bool {
+  require e >= 1 and e <= first.a and e <= second.a
+
+  target = (first.b * second.b + first.discriminant()) / (2 * e)
+  (composite.b - first.b) % (2 * first.a / e) == 0
+    and (composite.b - second.b) % (2 * second.a / e) == 0
+    and (m / e * composite.b - target) % (2 * composite.a) == 0
 }
 
 pub fn product(f: Form, g: Form) -> Form {
@@ -133,13 +196,18 @@ pub fn inverse(f: Form) -> Form {
 pub fn powers(f: Form) -> List<Form> {
   require obstacle(f, f) is none
   claim result.size > 0 and result[0] == reduce(f).end().form
-  claim every at in 1..result.size { result[at] == product(result[at - 1], f) }
+  claim every at in 1..result.size { result[at] == product(result[at - 1], result[0]) }
   claim every at, power in result { is_principal(power) == (at == result.size - 1) }
 
   base = reduce(f).end().form
   var power = base
   var found: List<Form> = [base]
   while not is_principal(power) {
+    invariant found.size > 0 and found[0] == base and found[found.size - 1] == power
+    invariant power.discriminant() == f.discriminant()
+    invariant every at in 1..found.size { found[at] == product(found[at - 1], found[0]) }
+    invariant every at in 1..found.size { not is_principal(found[at - 1]) }
+
     power = product(power, base)
     found.push(power)
   }

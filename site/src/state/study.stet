@@ -111,9 +111,13 @@ pub fn scramble() {
   show_first(form)
 }
 
-pub fn use_product() { show_first((@composite else return).end().form, topic: :compose) }
+pub fn use_product() {
+  show_first((@composite else return).end().form, topic: :compose)
+}
 
-pub fn invert() { show_second(inverse((@first else return).start), topic: :compose) }
+pub fn invert() {
+  show_second(inverse((@first else return).start), topic: :compose)
+}
 
 fn start_over() {
   camera.choose(none)

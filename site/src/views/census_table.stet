@@ -91,7 +91,9 @@ view Picked(form: Form) {
       <button class="small" on.click={study.show_first(form)}>"Use as f"</button>
       <button class="small" on.click={study.show_second(form)}>"Compare with f"</button>
       if common_factor(form) == 1 {
-        <button class="small" on.click={study.show_second(form, topic: :compose)}>"Compose with f"</button>
+        <button class="small" on.click={study.show_second(form, topic: :compose)}>
+          "Compose with f"
+        </button>
       }
     </div>
   </div>

@@ -22,7 +22,9 @@ const examples: List<Example> = [
 pub view ComposePanel() {
   <FormFields name="g" input={study.second_input} on.enter={study.enter_second(value)}/>
   <div class="row">
-    <button disabled={study.composite is none} on.click={study.use_product()}>"Use product as f"</button>
+    <button disabled={study.composite is none} on.click={study.use_product()}>
+      "Use product as f"
+    </button>
     <button disabled={study.first is none} on.click={study.invert()}>"Inverse of f"</button>
   </div>
   <div class="examples" role="group" aria-label="Examples">

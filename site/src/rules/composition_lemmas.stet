@@ -1,0 +1,37 @@
+// The steps in the proof of `compose`. Nothing here runs.
+part of composition
+
+proof fn third_is_small(a: Int, b: Int, c: Int) {
+  require 1 <= a <= 4_000_000 and -a < b <= a and -max_listed <= b * b - 4 * a * c < 0
+
+  claim 1 <= c <= 4_000_000
+
+  prove b * b <= a * a and 4 * a * c <= a * (a + max_listed)
+}
+
+// The other three coefficients of X are the quotients in the three congruences.
+proof fn congruences_hold(
+  first: Form,
+  second: Form,
+  composite: Form,
+  big_x: Bilinear,
+  big_y: Bilinear,
+) {
+  require composes(pairing(big_x, big_y), first, second, composite) and big_y.xz == 0
+  require big_x.xz >= 1 and big_y.xw >= 1 and big_y.yz >= 1
+
+  claim meets_congruences(first, second, composite, big_x.xz * big_y.yw, big_x.xz)
+
+  (e, p, q, r) = (big_x.xz, big_y.xw, big_y.yz, big_y.yw)
+  prove 2 * first.a / e == 2 * p and 2 * second.a / e == 2 * q and e * r / e == r
+  prove composite.b - first.b == -big_x.yz * (2 * p)
+    and composite.b - second.b == -big_x.xw * (2 * q)
+  target = r * composite.b + big_x.yw * (2 * composite.a)
+  prove first.b * second.b + first.discriminant() == target * (2 * e)
+  prove (first.b * second.b + first.discriminant()) / (2 * e) == target
+}
+
+// A reduced form has 3a² ≤ |D|.
+spec fn is_small(form: Form) -> Bool {
+  form.a <= 2000 and -2000 <= form.b <= 2000 and form.c <= 4_000_000
+}
