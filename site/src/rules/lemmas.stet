@@ -63,7 +63,7 @@ pub proof fn entries_are_small(matrix: Matrix, from: Form, to: Form) {
 
 pub spec fn is_small(n: Int) -> Bool { -2 * max_coefficient <= n <= 2 * max_coefficient }
 
-proof fn small_value_has_small_point(form: Form, x: Int, y: Int) {
+pub proof fn small_value_has_small_point(form: Form, x: Int, y: Int) {
   require 1 <= value_at(form, x, y) <= max_coefficient
 
   claim is_small(x) and is_small(y)

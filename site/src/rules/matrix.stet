@@ -57,6 +57,14 @@ pub fn Matrix.determinant(self) -> Int {
 // Returns the entries, row by row.
 pub fn Matrix.entries(self) -> List<Int> { [@p, @q, @r, @s] }
 
+// This lets a proof name a matrix that no code works out.
+pub spec fn matrix_of(p: Int, q: Int, r: Int, s: Int) -> Matrix {
+  require p * s - q * r == 1 and max(max(p, q), max(r, s)) <= Int.max_value()
+  require min(min(p, q), min(r, s)) >= Int.min_value()
+
+  Matrix { p, q, r, s }
+}
+
 pub spec fn has_rows(matrix: Matrix, top: (Int, Int), bottom: (Int, Int)) -> Bool {
   (matrix.p, matrix.q) == top and (matrix.r, matrix.s) == bottom
 }

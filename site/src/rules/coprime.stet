@@ -1,0 +1,116 @@
+// What composition gets from a primitive form. Nothing here runs.
+import ./bezout { bezout_of_three }
+import ./classes { common_factor, divides, is_primitive }
+import ./form { Form }
+import ./lemmas { value_at }
+import ./pairing { Pair, Pairing, composes, cross, gives_factors, values_multiply }
+
+proof fn primitive_form_cancels(form: Form, n: Int, d: Int) {
+  require is_primitive(form) and d >= 1
+  require n * form.a % d == 0 and n * form.b % d == 0 and n * form.c % d == 0
+
+  claim n % d == 0
+
+  (u, v, w) = bezout_of_three(form.a, form.c, form.b)
+  prove divides(form.a.gcd(form.c).gcd(form.b), form)
+  prove u * form.a + v * form.c + w * form.b == 1
+  (i, j, k) = (n * form.a / d, n * form.c / d, n * form.b / d)
+  prove n * form.a == i * d and n * form.c == j * d and n * form.b == k * d
+  prove n == (u * i + v * j + w * k) * d
+}
+
+pub spec fn dot(v: Pair, w: Pair) -> Int { v.x * w.x + v.y * w.y }
+
+// The pairing's values span all pairs, so a row that's 0 modulo d at those is 0 modulo d itself.
+pub proof fn values_span(map: Pairing, f: Form, g: Form, row: Pair, d: Int) {
+  require gives_factors(map, f, g) and is_primitive(g) and d >= 1
+  require dot(row, map.xz) % d == 0 and dot(row, map.xw) % d == 0
+  require dot(row, map.yz) % d == 0 and dot(row, map.yw) % d == 0
+
+  claim row.x % d == 0 and row.y % d == 0
+
+  area_is_multiple(row, d, map.xz, map.yz)
+  area_is_multiple(row, d, map.xw, map.yw)
+  area_is_multiple(row, d, map.xz, map.yw)
+  area_is_multiple(row, d, map.yz, map.xw)
+  (m, n) = (cross(map.xz, map.yw), cross(map.yz, map.xw))
+  combination_is_multiple(row.x * g.b, 1, row.x * m, -1, row.x * n, d)
+  combination_is_multiple(row.y * g.b, 1, row.y * m, -1, row.y * n, d)
+  primitive_form_cancels(g, row.x, d)
+  primitive_form_cancels(g, row.y, d)
+}
+
+proof fn area_is_multiple(row: Pair, d: Int, v: Pair, w: Pair) {
+  require d >= 1 and dot(row, v) % d == 0 and dot(row, w) % d == 0
+
+  claim row.x * cross(v, w) % d == 0 and row.y * cross(v, w) % d == 0
+
+  combination_is_multiple(row.x * cross(v, w), w.y, dot(row, v), -v.y, dot(row, w), d)
+  combination_is_multiple(row.y * cross(v, w), v.x, dot(row, w), -w.x, dot(row, v), d)
+}
+
+proof fn combination_is_multiple(sum: Int, j: Int, first: Int, k: Int, second: Int, d: Int) {
+  require d >= 1 and first % d == 0 and second % d == 0 and sum == j * first + k * second
+
+  claim sum % d == 0
+
+  prove sum == (j * (first / d) + k * (second / d)) * d
+}
+
+pub proof fn composite_is_primitive(map: Pairing, f: Form, g: Form, composite: Form) {
+  require composes(map, f, g, composite) and is_primitive(f) and is_primitive(g)
+
+  claim is_primitive(composite)
+
+  // The composite's common factor divides every value of f times every value of g.
+  d = common_factor(composite)
+  factor_divides_value(map, f, g, composite, d, Pair { x: 1, y: 0 })
+  factor_divides_value(map, f, g, composite, d, Pair { x: 0, y: 1 })
+  factor_divides_value(map, f, g, composite, d, Pair { x: 1, y: 1 })
+  values_cancel(f, 1, d)
+}
+
+proof fn factor_divides_value(map: Pairing, f: Form, g: Form, composite: Form, d: Int, v: Pair) {
+  require composes(map, f, g, composite) and is_primitive(g) and divides(d, composite)
+
+  claim value_at(f, v.x, v.y) % d == 0
+
+  factor_divides_product(map, f, g, composite, d, v, Pair { x: 1, y: 0 })
+  factor_divides_product(map, f, g, composite, d, v, Pair { x: 0, y: 1 })
+  factor_divides_product(map, f, g, composite, d, v, Pair { x: 1, y: 1 })
+  values_cancel(g, value_at(f, v.x, v.y), d)
+}
+
+proof fn factor_divides_product(
+  map: Pairing,
+  f: Form,
+  g: Form,
+  composite: Form,
+  d: Int,
+  v: Pair,
+  w: Pair,
+) {
+  require composes(map, f, g, composite) and divides(d, composite)
+
+  claim value_at(f, v.x, v.y) * value_at(g, w.x, w.y) % d == 0
+
+  values_multiply(map, f, g, composite, v, w)
+  factor_divides_values(composite, d, map.at(v, w).x, map.at(v, w).y)
+}
+
+proof fn factor_divides_values(form: Form, d: Int, x: Int, y: Int) {
+  require divides(d, form)
+
+  claim value_at(form, x, y) % d == 0
+}
+
+proof fn values_cancel(form: Form, n: Int, d: Int) {
+  require is_primitive(form) and d >= 1 and n * value_at(form, 1, 1) % d == 0
+  require n * value_at(form, 1, 0) % d == 0 and n * value_at(form, 0, 1) % d == 0
+
+  claim n % d == 0
+
+  combination_is_multiple(n * (form.a + form.c), 1, n * form.a, 1, n * form.c, d)
+  combination_is_multiple(n * form.b, 1, n * value_at(form, 1, 1), -1, n * (form.a + form.c), d)
+  primitive_form_cancels(form, n, d)
+}
