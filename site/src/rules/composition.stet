@@ -4,7 +4,7 @@ import ./classes { common_factor, is_primitive, max_listed }
 import ./form { Form }
 import ./lemmas { value_at }
 import ./pairing { Pair, Pairing, composes, gives_factors, values_multiply }
-import ./reduction { reduce }
+import ./reduction { Reduction, reduce }
 
 part composition_lemmas
 
@@ -50,6 +50,7 @@ pub spec fn Bilinear.at(self, x: Int, y: Int, z: Int, w: Int) -> Int {
 }
 
 // Two reduced forms and their composite, with first(x, y) · second(z, w) = composite(X, Y).
+// The composite's reduction ends at their product.
 pub data Composition {
   first: Form,
   second: Form,
@@ -58,14 +59,21 @@ pub data Composition {
   composite: Form,
   big_x: Bilinear,
   big_y: Bilinear,
+  reduction: Reduction,
 }
 
 pub fn compose(f: Form, g: Form) -> Composition {
   require are_in_range(f, g)
   claim result.first == reduce(f).end().form and result.second == reduce(g).end().form
   claim result.composite.discriminant() == f.discriminant()
+  claim result.reduction.start == result.composite
   claim follows_dirichlet(result)
-  claim composes(pairing(result.big_x, result.big_y), result.first, result.second, result.composite)
+  claim composes(
+    pairing_of(result.big_x, result.big_y),
+    result.first,
+    result.second,
+    result.composite,
+  )
   claim terminates
   claim never panics
 
@@ -75,9 +83,10 @@ pub fn compose(f: Form, g: Form) -> Composition {
 fn compose_reduced(first: Form, second: Form) -> Composition {
   proved require are_in_range(first, second) and first.is_reduced() and second.is_reduced()
   claim result.first == first and result.second == second
+  claim result.reduction.start == result.composite
   claim result.composite.discriminant() == first.discriminant()
   claim follows_dirichlet(result)
-  claim composes(pairing(result.big_x, result.big_y), first, second, result.composite)
+  claim composes(pairing_of(result.big_x, result.big_y), first, second, result.composite)
   claim terminates
   claim never panics
 
@@ -97,7 +106,7 @@ fn compose_reduced(first: Form, second: Form) -> Composition {
   prove (b * b - first.discriminant()) / (4 * a) == c
   composite = Form { a, b, c: (b * b - first.discriminant()) / (4 * a) }
   proof congruences_hold(first, second, composite, big_x, big_y)
-  Composition { first, second, m, e, composite, big_x, big_y }
+  Composition { first, second, m, e, composite, big_x, big_y, reduction: reduce(composite) }
 }
 
 // Returns the X that goes with Y, and puts B in the range −A < B ≤ A.
@@ -107,7 +116,7 @@ fn fitting_x(first: Form, second: Form, m: Int, e: Int, big_y: Bilinear) -> Bili
     and is_small(second)
   proved require 2 * m == first.b + second.b and e == first.a.gcd(second.a).gcd(m)
   proved require (big_y.xz, e * big_y.xw, e * big_y.yz, e * big_y.yw) == (0, first.a, second.a, m)
-  claim result.xz == e and gives_factors(pairing(result, big_y), first, second)
+  claim result.xz == e and gives_factors(pairing_of(result, big_y), first, second)
   claim -big_y.xw * big_y.yz < second.b - 2 * big_y.yz * result.xw <= big_y.xw * big_y.yz
   claim terminates
   claim never panics
@@ -140,11 +149,11 @@ pub proof fn identity_holds(f: Form, g: Form, x: Int, y: Int, z: Int, w: Int) {
   claim value_at(made.first, x, y) * value_at(made.second, z, w)
     == value_at(made.composite, made.big_x.at(x, y, z, w), made.big_y.at(x, y, z, w))
 
-  map = pairing(made.big_x, made.big_y)
+  map = pairing_of(made.big_x, made.big_y)
   values_multiply(map, made.first, made.second, made.composite, Pair { x, y }, Pair { x: z, y: w })
 }
 
-pub spec fn pairing(big_x: Bilinear, big_y: Bilinear) -> Pairing {
+pub spec fn pairing_of(big_x: Bilinear, big_y: Bilinear) -> Pairing {
   Pairing {
     xz: Pair { x: big_x.xz, y: big_y.xz },
     xw: Pair { x: big_x.xw, y: big_y.xw },
@@ -155,7 +164,7 @@ pub spec fn pairing(big_x: Bilinear, big_y: Bilinear) -> Pairing {
 
 // This is the definition that the page gives. Every division in it is exact.
 pub spec fn follows_dirichlet(made: Composition) -> Bool {
-  Composition { first, second, m, e, composite, big_x, big_y } = made
+  Composition { first, second, m, e, composite, big_x, big_y, .. } = made
   2 * m == first.b + second.b
     and e == first.a.gcd(second.a).gcd(m)
     and composite.a * e * e == first.a * second.a
@@ -176,12 +185,12 @@ spec fn meets_congruences(first: Form, second: Form, composite: Form, m: Int, e:
 
 pub fn product(f: Form, g: Form) -> Form {
   require are_in_range(f, g)
-  claim result == reduce(compose(f, g).composite).end().form
+  claim result == compose(f, g).reduction.end().form
   claim result.is_reduced() and result.discriminant() == f.discriminant()
   claim terminates
   claim never panics
 
-  reduce(compose(f, g).composite).end().form
+  compose(f, g).reduction.end().form
 }
 
 pub fn inverse(f: Form) -> Form {

@@ -17,7 +17,7 @@ proof fn congruences_hold(
   big_x: Bilinear,
   big_y: Bilinear,
 ) {
-  require composes(pairing(big_x, big_y), first, second, composite) and big_y.xz == 0
+  require composes(pairing_of(big_x, big_y), first, second, composite) and big_y.xz == 0
   require big_x.xz >= 1 and big_y.xw >= 1 and big_y.yz >= 1
 
   claim meets_congruences(first, second, composite, big_x.xz * big_y.yw, big_x.xz)

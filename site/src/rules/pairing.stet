@@ -2,6 +2,7 @@
 // runs.
 import ./form { Form, carries }
 import ./lemmas { value_at }
+import ./matrix { Matrix }
 
 pub spec data Pair { x: Int, y: Int }
 
@@ -81,4 +82,95 @@ pub proof fn values_multiply(map: Pairing, f: Form, g: Form, composite: Form, v:
 
 proof fn value_is_an_area(form: Form, v: Pair) {
   claim cross(v, acted(form, 0, 1, v)) == 2 * value_at(form, v.x, v.y)
+}
+
+// The rest are ways to make a pairing, each with the lemma that says what it composes.
+
+pub spec fn swapped(map: Pairing) -> Pairing { Pairing { ..map, xw: map.yz, yz: map.xw } }
+
+pub proof fn swapping_composes(map: Pairing, f: Form, g: Form, composite: Form) {
+  require composes(map, f, g, composite)
+
+  claim composes(swapped(map), g, f, composite)
+}
+
+pub spec fn moved_composite(map: Pairing, matrix: Matrix) -> Pairing {
+  Pairing {
+    xz: undone(matrix, map.xz),
+    xw: undone(matrix, map.xw),
+    yz: undone(matrix, map.yz),
+    yw: undone(matrix, map.yw),
+  }
+}
+
+spec fn undone(matrix: Matrix, v: Pair) -> Pair {
+  Pair { x: matrix.s * v.x - matrix.q * v.y, y: matrix.p * v.y - matrix.r * v.x }
+}
+
+pub proof fn composite_moves(map: Pairing, f: Form, g: Form, from: Form, matrix: Matrix, to: Form) {
+  require composes(map, f, g, from) and carries(matrix, from, to)
+
+  claim composes(moved_composite(map, matrix), f, g, to)
+}
+
+pub spec fn moved_factor(map: Pairing, matrix: Matrix) -> Pairing {
+  (x, y) = (Pair { x: 1, y: 0 }, Pair { x: 0, y: 1 })
+  (z, w) = (Pair { x: matrix.p, y: matrix.r }, Pair { x: matrix.q, y: matrix.s })
+  Pairing { xz: map.at(x, z), xw: map.at(x, w), yz: map.at(y, z), yw: map.at(y, w) }
+}
+
+pub proof fn second_factor_moves(
+  map: Pairing,
+  f: Form,
+  from: Form,
+  composite: Form,
+  matrix: Matrix,
+  to: Form,
+) {
+  require composes(map, f, from, composite) and carries(matrix, from, to)
+
+  claim composes(moved_factor(map, matrix), f, to, composite)
+}
+
+pub spec fn unit(f: Form, principal: Form) -> Pairing {
+  m = (f.b + principal.b) / 2
+  Pairing {
+    xz: Pair { x: 1, y: 0 },
+    xw: Pair { x: m - f.b, y: f.a },
+    yz: Pair { x: 0, y: 1 },
+    yw: Pair { x: -f.c, y: m },
+  }
+}
+
+pub proof fn unit_composes(f: Form, principal: Form) {
+  require principal.a == 1 and principal.discriminant() == f.discriminant()
+
+  claim composes(unit(f, principal), f, principal, f)
+
+  middles_have_even_sum(f, principal)
+}
+
+pub spec fn norm(f: Form, principal: Form) -> Pairing {
+  m = (f.b + principal.b) / 2
+  Pairing {
+    xz: Pair { x: f.a, y: 0 },
+    xw: Pair { x: -m, y: 1 },
+    yz: Pair { x: f.b - m, y: 1 },
+    yw: Pair { x: -f.c, y: 0 },
+  }
+}
+
+pub proof fn mirror_composes(f: Form, mirror: Form, principal: Form) {
+  require principal.a == 1 and principal.discriminant() == f.discriminant()
+  require mirror == Form { ..f, b: -f.b }
+
+  claim composes(norm(f, principal), f, mirror, principal)
+
+  middles_have_even_sum(f, principal)
+}
+
+proof fn middles_have_even_sum(f: Form, g: Form) {
+  require f.discriminant() == g.discriminant()
+
+  claim (f.b + g.b) % 2 == 0
 }

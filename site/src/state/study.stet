@@ -35,7 +35,7 @@ pub live composition: Composition? = match (@first, @second) {
   else => none
 }
 
-pub live composite = @composition.map(made => reduce(made.composite))
+pub live composite = @composition?.reduction
 
 // The reduction that a close-up follows.
 pub live followed = if @topic is :compose { @composite } else { @first }

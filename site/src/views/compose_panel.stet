@@ -37,13 +37,14 @@ pub view ComposePanel() {
   if (study.first, study.second) is (some(f), some(g)) and obstacle(f.start, g.start) is some(why) {
     <p class="alert warning" role="alert">{objection(why, f.start, g.start)}</p>
   }
-  if (study.composition, study.composite) is (some(made), some(reduction)) {
-    <Product made={made} product={reduction.end().form}/>
+  if study.composition is some(made) {
+    <Product made={made}/>
     <Identity made={made}/>
   }
 }
 
-view Product(made: Composition, product: Form) {
+view Product(made: Composition) {
+  product = made.reduction.end().form
   <section class="card stack" aria-label="Product">
     <h2 id="product" aria-live="polite">"Product {notation.triple(product)}"</h2>
     <dl class="facts">

@@ -17,14 +17,14 @@ pub view Routes(f: Reduction?, g: Reduction? = none) {
 }
 
 // The hops of a composite's root, among the roots of the two forms that made it.
-pub view CompositeRoute(made: Composition, reduction: Reduction) {
+pub view CompositeRoute(made: Composition) {
   live marks = [
     Mark { name: "f", point: root_of(made.first), form: none },
     Mark { name: "g", point: root_of(made.second), form: none },
-    mark_of("F", reduction),
+    mark_of("F", made.reduction),
   ]
 
-  <Route name="F" reduction={reduction}/>
+  <Route name="F" reduction={made.reduction}/>
   <Markers marks={@marks}/>
 }
 

@@ -36,9 +36,7 @@ pub view CompareStage() {
 
 pub view ComposeStage() {
   <Plane label="The route of the composite's root through the tiled upper half-plane">
-    if (study.composition, study.composite) is (some(made), some(reduction)) {
-      <CompositeRoute made={made} reduction={reduction}/>
-    }
+    if study.composition is some(made) { <CompositeRoute made={made}/> }
   </Plane>
   <Transport/>
   if study.composite is some(reduction) {
