@@ -3,9 +3,11 @@ import ./classes { common_factor }
 import ./composition { powers, product }
 import ./form { Form }
 
+pub type Order = Int where it >= 1
+
 // `factors` has the sizes of the cyclic factors, each of which divides the next.
 pub data ClassGroup {
-  orders: Map<Form, Int>,
+  orders: Map<Form, Order>,
   factors: List<Int>,
   genera: Map<Form, Int>,
   genus_count: Int,
@@ -21,8 +23,8 @@ pub fn class_group(listed: [Form]) -> ClassGroup {
 
 // One walk round a form's powers gives all of their orders. A walk of n steps is the first to reach
 // its φ(n) generators, so all the walks together take fewer than five products for each form.
-fn orders_of(forms: [Form]) -> Map<Form, Int> {
-  var orders = Map<Form, Int>()
+fn orders_of(forms: [Form]) -> Map<Form, Order> {
+  var orders = Map<Form, Order>()
   for form in forms {
     if orders.has(form) { continue }
     cycle = powers(form)
@@ -33,10 +35,20 @@ fn orders_of(forms: [Form]) -> Map<Form, Int> {
 }
 
 // Finds a commutative group's factors from its members' orders, beginning with the largest.
-fn cyclic_factors(orders: [Int]) -> List<Int> {
+fn cyclic_factors(orders: [Order]) -> List<Int> {
+  claim if orders.size > 0 { multiplied(result) == orders.size }
+  claim every size in result { size >= 2 }
+  claim every at in 1..result.size { result[at] % result[at - 1] == 0 }
+  claim if result.last() is some(largest) {
+    every order in orders { largest % order == 0 }
+  }
+
   var factors = List<Int>()
   var rest = orders.size
   while rest > 1 {
+    invariant rest * multiplied(factors) == orders.size and (rest >= 1 or orders.size == 0)
+    invariant if factors.is_empty() { rest == orders.size }
+
     size = next_factor(orders, factors, rest)
     factors.insert(0, size)
     rest /= size
@@ -45,15 +57,34 @@ fn cyclic_factors(orders: [Int]) -> List<Int> {
   factors
 }
 
+spec fn multiplied(sizes: [Int]) -> Int {
+  if sizes.is_empty() { 1 } else { sizes[0] * multiplied(sizes[1..]) }
+}
+
 // A cyclic group of size d has gcd(n, d) members whose order divides n. That's all of them just
 // when d divides n, so the least n that takes in all of the rest is the largest factor that's left.
-fn next_factor(orders: [Int], found: [Int], rest: Int) -> Int {
+fn next_factor(orders: [Order], found: [Int], rest: Int) -> Int {
+  proved require rest >= 2 and every size in found { size >= 2 }
+  claim result >= 2 and rest % result == 0
+  claim if found.first() is some(last) { last % result == 0 }
+  claim if found.is_empty() and rest == orders.size {
+    every order in orders { result % order == 0 }
+  }
+
   bound = rest.gcd(found.first() else rest)
   for n in 2..=bound {
     if bound % n != 0 { continue }
     var expected = rest
-    for size in found { expected *= size.gcd(n) }
-    if orders.count(order => n % order == 0) == expected { return n }
+    for size in found {
+      invariant if found.is_empty() { expected == rest }
+
+      expected *= size.gcd(n)
+    }
+
+    if orders.count(order => n % order == 0) == expected {
+      prove if found.is_empty() { expected == rest }
+      return n
+    }
   }
 
   panic("these aren't the orders of a commutative group")

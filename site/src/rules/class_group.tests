@@ -1,4 +1,5 @@
 import ./classes { Listable, class_number, reduced_forms }
+import ./composition { order }
 import ./reduction { reduce }
 import ./samples { composite_by_search, form_of, primitive_forms }
 
@@ -58,6 +59,13 @@ test "the orders and genera of small discriminants are those that the definition
       == forms.map(form => slow_order(form, forms[0]))
     expect forms.filter_map(form => group.genera.get(form)) == slow_genera(forms)
   }
+}
+
+test "in the largest groups, an order is the one that Compose counts out" {
+  set_time_limit(120s)
+  discriminant = each(-10_000_000, -9_983_951, -9_721_799)
+  (forms, group) = (primitive_forms(discriminant), group_of(discriminant))
+  for at in 0..forms.size by 97 { expect group.orders.get(forms[at]) == order(forms[at]) }
 }
 
 // Returns the orders in a product of cyclic groups, which fix a commutative group.
