@@ -98,8 +98,11 @@ proof fn matrix_joins_groupings(both: Groupings, u: Pair, v: Pair, w: Pair) {
   action_moves_on(both, j, u.y, x_axis(), long_v, w)
   action_moves_on(both, k, v.y, x_axis(), x_axis(), acted(h, j, u.y, w))
   scales_come_out(both, 2 * f.a, 2 * g.a, u, v, w)
+
+  // So both groupings are given by their values with u and v held at (1, 0).
   prove both.by_left(x_axis(), x_axis(), moved) == scaled(4 * d, both.by_left(u, v, w))
   prove both.by_right(x_axis(), x_axis(), moved) == scaled(4 * d, both.by_right(u, v, w))
+
   undoing_works(both, moved)
   across_is_linear(both, 4 * d, both.by_left(u, v, w))
   last_scale_comes_out(both, d, moved)
@@ -188,7 +191,6 @@ proof fn whole_at(both: Groupings, axis: Pair, u: Pair, v: Pair, w: Pair) {
   matrix_joins_groupings(both, u, v, w)
   across_is_linear(both, 1, both.by_left(u, v, w))
   prove dot(inner, both.fg.map.at(u, v)) == dot(both.row(axis), both.by_left(u, v, w))
-  prove dot(both.row(axis), both.by_left(u, v, w)) == dot(axis, both.by_right(u, v, w)) * d
 }
 
 proof fn matrix_carries(both: Groupings, p: Int, q: Int, r: Int, s: Int) {

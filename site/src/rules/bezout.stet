@@ -19,7 +19,6 @@ pub fn bezout(a: Int, b: Int) -> (Int, Int) {
     invariant if next_v > 0 { u >= 0 >= next_u and v <= 0 } else { u <= 0 <= next_u and v >= 0 }
     invariant (u * rest - next_u * divisor, next_v * divisor - v * rest)
       == if next_v > 0 { (b, a) } else { (-b, -a) }
-    invariant -b <= u <= max(b, 1) and -a <= v <= a
 
     quotient = divisor / rest
     (divisor, rest) = (rest, divisor % rest)

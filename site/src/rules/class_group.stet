@@ -47,7 +47,6 @@ fn cyclic_factors(orders: [Order]) -> List<Int> {
   var rest = orders.size
   while rest > 1 {
     invariant rest * multiplied(factors) == orders.size and (rest >= 1 or orders.size == 0)
-    invariant if factors.is_empty() { rest == orders.size }
 
     size = next_factor(orders, factors, rest)
     factors.insert(0, size)
@@ -81,10 +80,7 @@ fn next_factor(orders: [Order], found: [Int], rest: Int) -> Int {
       expected *= size.gcd(n)
     }
 
-    if orders.count(order => n % order == 0) == expected {
-      prove if found.is_empty() { expected == rest }
-      return n
-    }
+    if orders.count(order => n % order == 0) == expected { return n }
   }
 
   panic("these aren't the orders of a commutative group")

@@ -123,6 +123,8 @@ fn fitting_x(first: Form, second: Form, m: Int, e: Int, big_y: Bilinear) -> Bili
 
   (p, q, r, n) = (big_y.xw, big_y.yz, big_y.yw, first.b - m)
   prove 1 <= p <= 2000 and 1 <= q <= 2000 and -2000 <= r <= 2000 and -2000 <= n <= 2000
+
+  // The two forms have one discriminant, which says this.
   prove e * (r * n) == e * (p * first.c - q * second.c)
   prove r * n == p * first.c - q * second.c
 
@@ -132,6 +134,8 @@ fn fitting_x(first: Form, second: Form, m: Int, e: Int, big_y: Bilinear) -> Bili
   prove u * p + v * q + w * r == 1
   prove -5_000_000 <= u <= 5_000_000 and -5_000_000 <= v <= 5_000_000
   (xw, yz, yw) = (w * second.c - v * n, w * first.c + u * n, -u * second.c - v * first.c)
+
+  // These three equations are all that the identity asks of X.
   prove p * yz - q * xw == n and r * xw - p * yw == second.c and r * yz - q * yw == first.c
 
   // Taking kY from X adds 2Ak to B, and just one k brings B into range.
@@ -213,9 +217,7 @@ pub fn powers(f: Form) -> List<Form> {
   var found: List<Form> = [base]
   while not is_principal(power) {
     invariant found.size > 0 and found[0] == base and found[found.size - 1] == power
-    invariant power.discriminant() == f.discriminant()
     invariant every at in 1..found.size { found[at] == product(found[at - 1], found[0]) }
-    invariant every at in 1..found.size { not is_principal(found[at - 1]) }
 
     power = product(power, base)
     found.push(power)

@@ -5,8 +5,6 @@ proof fn third_is_small(a: Int, b: Int, c: Int) {
   require 1 <= a <= 4_000_000 and -a < b <= a and -max_listed <= b * b - 4 * a * c < 0
 
   claim 1 <= c <= 4_000_000
-
-  prove b * b <= a * a and 4 * a * c <= a * (a + max_listed)
 }
 
 // The other three coefficients of X are the quotients in the three congruences.

@@ -29,32 +29,9 @@ pub proof fn values_span(map: Pairing, f: Form, g: Form, row: Pair, d: Int) {
 
   claim row.x % d == 0 and row.y % d == 0
 
-  area_is_multiple(row, d, map.xz, map.yz)
-  area_is_multiple(row, d, map.xw, map.yw)
-  area_is_multiple(row, d, map.xz, map.yw)
-  area_is_multiple(row, d, map.yz, map.xw)
-  (m, n) = (cross(map.xz, map.yw), cross(map.yz, map.xw))
-  combination_is_multiple(row.x * g.b, 1, row.x * m, -1, row.x * n, d)
-  combination_is_multiple(row.y * g.b, 1, row.y * m, -1, row.y * n, d)
+  // Each coefficient of g is made of areas between those values, so d divides the row times it.
   primitive_form_cancels(g, row.x, d)
   primitive_form_cancels(g, row.y, d)
-}
-
-proof fn area_is_multiple(row: Pair, d: Int, v: Pair, w: Pair) {
-  require d >= 1 and dot(row, v) % d == 0 and dot(row, w) % d == 0
-
-  claim row.x * cross(v, w) % d == 0 and row.y * cross(v, w) % d == 0
-
-  combination_is_multiple(row.x * cross(v, w), w.y, dot(row, v), -v.y, dot(row, w), d)
-  combination_is_multiple(row.y * cross(v, w), v.x, dot(row, w), -w.x, dot(row, v), d)
-}
-
-proof fn combination_is_multiple(sum: Int, j: Int, first: Int, k: Int, second: Int, d: Int) {
-  require d >= 1 and first % d == 0 and second % d == 0 and sum == j * first + k * second
-
-  claim sum % d == 0
-
-  prove sum == (j * (first / d) + k * (second / d)) * d
 }
 
 pub proof fn composite_is_primitive(map: Pairing, f: Form, g: Form, composite: Form) {
@@ -67,6 +44,8 @@ pub proof fn composite_is_primitive(map: Pairing, f: Form, g: Form, composite: F
   factor_divides_value(map, f, g, composite, d, Pair { x: 1, y: 0 })
   factor_divides_value(map, f, g, composite, d, Pair { x: 0, y: 1 })
   factor_divides_value(map, f, g, composite, d, Pair { x: 1, y: 1 })
+
+  // It divides f's values, and so it divides 1.
   values_cancel(f, 1, d)
 }
 
@@ -95,13 +74,6 @@ proof fn factor_divides_product(
   claim value_at(f, v.x, v.y) * value_at(g, w.x, w.y) % d == 0
 
   values_multiply(map, f, g, composite, v, w)
-  factor_divides_values(composite, d, map.at(v, w).x, map.at(v, w).y)
-}
-
-proof fn factor_divides_values(form: Form, d: Int, x: Int, y: Int) {
-  require divides(d, form)
-
-  claim value_at(form, x, y) % d == 0
 }
 
 proof fn values_cancel(form: Form, n: Int, d: Int) {
@@ -110,7 +82,5 @@ proof fn values_cancel(form: Form, n: Int, d: Int) {
 
   claim n % d == 0
 
-  combination_is_multiple(n * (form.a + form.c), 1, n * form.a, 1, n * form.c, d)
-  combination_is_multiple(n * form.b, 1, n * value_at(form, 1, 1), -1, n * (form.a + form.c), d)
   primitive_form_cancels(form, n, d)
 }

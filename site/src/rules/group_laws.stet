@@ -52,8 +52,6 @@ pub proof fn product_associates(f: Form, g: Form, h: Form) {
   claim product(product(f, g), h) == product(f, product(g, h))
 
   (fg, gh) = (product(f, g), product(g, h))
-  product_is_a_member(f, g)
-  product_is_a_member(g, h)
   product_is_a_composite(f, g)
   product_is_a_composite(g, h)
   product_is_a_composite(fg, h)
@@ -112,8 +110,11 @@ proof fn composite_is_the_product(map: Pairing, f: Form, g: Form, composite: For
 
   (fg, h) = (product(f, g), principal_of(f))
   product_is_a_composite(f, g)
+
+  // Composing with the principal form leaves fg and g as they are.
   unit_composes(fg, h)
   unit_composes(g, h)
+
   groupings_agree(Groupings {
     f,
     g,

@@ -76,6 +76,8 @@ pub proof fn values_multiply(map: Pairing, f: Form, g: Form, composite: Form, v:
 
   action_passes_through(map, f, g, composite, 0, 1, v, w)
   areas_multiply(map, f, g, v, w, acted(g, 0, 1, w))
+
+  // Twice a form's value at a pair is the area between that pair and √D times it.
   value_is_an_area(g, w)
   value_is_an_area(composite, map.at(v, w))
 }
@@ -132,6 +134,7 @@ pub proof fn second_factor_moves(
   claim composes(moved_factor(map, matrix), f, to, composite)
 }
 
+// This composes f with the principal form, to make f.
 pub spec fn unit(f: Form, principal: Form) -> Pairing {
   m = (f.b + principal.b) / 2
   Pairing {
@@ -150,6 +153,7 @@ pub proof fn unit_composes(f: Form, principal: Form) {
   middles_have_even_sum(f, principal)
 }
 
+// This composes f with its mirror image, to make the principal form.
 pub spec fn norm(f: Form, principal: Form) -> Pairing {
   m = (f.b + principal.b) / 2
   Pairing {

@@ -45,6 +45,7 @@ pub view ComposePanel() {
 
 view Product(made: Composition) {
   product = made.reduction.end().form
+
   <section class="card stack" aria-label="Product">
     <h2 id="product" aria-live="polite">"Product {notation.triple(product)}"</h2>
     <dl class="facts">
