@@ -13,7 +13,7 @@ The page has no server of its own, and any static host will do. It doesn't run w
 
     stet run --watch    # serves it locally, and needs Node 22.15 or later
     stet test           # runs the tests, some of them in Chromium
-    stet test --scripts # also tries Ctrl-scroll and a hurried Back, and needs Python 3.10 and Chromium on the PATH
+    stet test --scripts # also tries Ctrl-scroll, a hurried Back and the longest lists, and needs Python 3.10 and Chromium on the PATH
     stet prove          # proves the claims
     stet release        # writes the site to site/dist, which works from any folder of a host
 
@@ -31,7 +31,8 @@ The page has no server of its own, and any static host will do. It doesn't run w
 - **A minus** can be a hyphen, the printed − or an en dash, at the start of any field. Commas and other notations are refused.
 - **A garbled link** gives f or g, but not as three fields, or has a line break inside a number. That form's fields, or the discriminant's, open empty, with a sentence, and nothing is worked out for it. It stays so, even after a reload, until it's typed in or replaced. The rest of the link still counts. A form that's left out opens as the usual one, and an unknown topic as Reduce.
 - **The browser's Back** undoes a pick of a tile, an example, Scramble f, Same as f, Use as f, Compare with f, Compose with f, Use product as f or Inverse of f. Each is one step in the history, if it changes what's in the fields of f, g or the discriminant. Back restores the tab and those fields exactly, with the reduction paused at step 0, and Forward redoes the change. Typing, stepping, playing, zooming and choosing a tab add no step. Changing f makes the list follow f.
-- **Captions** are drawn over the routes, and move up or down to keep clear of the axis labels, the discs and each other. Two discs that would overlap stand side by side, and a dot marks each true root.
+- **Captions** are drawn over the routes, and move up or down to keep clear of the axis labels, the discs and each other. Discs that would overlap stand side by side, and a dot marks each true root, unless a third disc stands on it. In Compose only F has a caption, and if the root of f or g is out of view, its disc waits at the edge with an arrow toward it.
+- **A narrow table** puts each row's notes under its numbers, and on a small phone its button too. Blank orders and genera sort last, both ways.
 
 ## The rules, and how they're checked
 
@@ -49,6 +50,11 @@ These are proved for every form within the limits. The files are in site/src.
 | Two forms are called equivalent exactly when their reduced forms match. The matrix given then carries one to the other, by reducing the first and undoing the reduction of the second. Forms that are equivalent are never called anything else. | rules/equivalence.stet |
 | A discriminant's list has all of its reduced forms, each once, and nothing else. Each form of that discriminant is equivalent to exactly one of them. | rules/classes.stet, rules/counting.stet |
 | The common factor is the greatest number that divides a, b and c, and equivalent forms have the same one. The class number counts the listed forms where it's 1. | rules/classes.stet, rules/counting.stet |
+| Two forms can be composed exactly when they share a discriminant, are primitive and are within the limit. Otherwise the reason that's given is the first that applies. | rules/composition.stet |
+| F has the discriminant of f and g, and meets the definition above. Y is the one that's defined, X begins e·xz, and the identity is true for all integers x, y, z and w. Nothing overflows on the way. | rules/composition.stet |
+| The product is F's reduced form, and depends only on the classes of f and g. | rules/composition.stet, rules/group_laws.stet |
+| The product of two primitive reduced forms is another. It's commutative and associative, the principal form is its identity, and a form times its inverse is principal. | rules/group_laws.stet |
+| An order in Compose is the least positive power that's principal. That the count comes to an end is only tested. | rules/composition.stet |
 | Two tiles get the same one of the six shades exactly when their matrices are in the same coset of Γ(2). | geometry/cosets.stet, geometry/tiling.stet |
 | A tile offers the form of f's class that its matrix reduces, whenever that form is within the limits. | geometry/tiling.stet |
 
@@ -56,6 +62,8 @@ These are proved for every form within the limits. The files are in site/src.
 
 **Only tested:**
 
+- The list's orders, cyclic factors and genera. For every discriminant down to −1,500, the orders and genera are compared with a slow model that follows their definitions. Down to −5,000, and for six near the limit, a group with those factors has just those orders, and the genera are all one size and as many as Gauss's formula says.
+- That the longest lists appear within a second. They take 0.1 to 0.3 seconds in a desktop's Chromium, and no phone has been timed.
 - Reading spaces, a plus, leading zeros or an overlong number, refusing other notations, and which sentence a refusal gets.
 - Writing out forms, matrices and explanations, and the notes beside the list.
 - That the page shows what the rules work out. Page tests read back its figures, lists and drawings, and compare them with answers worked separately. That includes figures past 2⁵³, the list's later pages, and sorting it by each column.
@@ -64,16 +72,17 @@ These are proved for every form within the limits. The files are in site/src.
 - That a reload keeps whatever was typed, and that a link's form is either shown as it was given or called garbled. A link that's cut inside its last number still has three fields, so that can't be told.
 - That Back and Forward restore every field, even straight after a burst of typing. Some fifty steps in ten seconds, as from a held Enter, pass the browser's limits, and can be merged or dropped.
 - That Whole route keeps the root in view through every hop.
-- That fields, captions, the roots' letters and a tile's offer show in full, and that captions keep clear of the axis labels and each other, at a few widths from 320 pixels up. That depends on the device's fonts.
+- That fields, tabs, the table's figures, captions, the roots' letters and a tile's offer show in full, and that captions keep clear of the axis labels and each other, at a few widths from 320 pixels up. That depends on the device's fonts.
 - Dragging, pinching, the wheel, the keys and the reduced-motion setting, with simulated input in Chromium.
 
-**Checked at run time.** In the picture, the notation and the views, a sum or an index that the compiler can't prove safe is checked as it runs, so it can't silently go wrong.
+**Checked at run time.** The cyclic factors multiply to the number of forms that have an order, each divides the next, and every order divides the largest. Those rules are checked on every call, since the search for a factor takes no other answer, and stops with an error if it finds none. In the picture, the notation and the views, a sum or an index that the compiler can't prove safe is checked as it runs, so it can't silently go wrong.
 
 ## The code
 
 In site/src, rules/ is the exact arithmetic and its proofs, geometry/ is the half-plane in floats, text/ reads and writes the notation and links, state/ has the page's vars, and views/ draws them.
 
-It uses Stet's look, tabs, shortcuts, icons, data_table, gestures and zoomable's buttons. Two parts were left:
+It uses Stet's look, tabs, shortcuts, icons, data_table, gestures and zoomable's buttons. Three parts were left:
 
 - `Zoomable` itself enlarges a fixed picture that has edges. The half-plane has none, and is redrawn over fifteen orders of magnitude, so it uses gestures.
 - The steps aren't a data_table, since they're a chain of buttons whose order is fixed.
+- data_table's cards for phones are off, since the list is read down its columns of numbers.
