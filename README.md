@@ -5,7 +5,7 @@ Enter a positive definite form ax² + bxy + cy², and watch Gauss reduction shif
 - **Reduce** plays the moves, says why each is made, and shows the accumulated matrix at every step. Click a tile to start from the equivalent form there. For a root that's too deep to see, the camera zooms in and follows it.
 - **Compare** reduces two forms together. It gives a matrix from one to the other, or says why there's none.
 - **Compose** works out the Gauss composite F of two forms, shows the identity that makes it so, and plays F's reduction to their product. It gives the orders of f, g and the product.
-- **All reduced forms** lists and plots those of a discriminant, with the class number, the class group, the number of genera, and each primitive form's order and genus. A long list's picture opens on its lower roots, and Show all fits the rest.
+- **All reduced forms** lists and plots those of a discriminant, with the class number, the class group, the number of genera, and each primitive form's order and genus. A long list's picture opens on its lower roots, and Show all fits the rest. **Copy list** puts the whole list on the clipboard as plain text.
 
 ← and → step, and P plays. Drag the picture sideways, and pinch or Ctrl-scroll to zoom. Or Tab to the picture, where the arrows move around, +, − and 0 zoom, and Enter picks a tile. The address holds your forms, so it can be shared, and the browser's Back undoes a click that replaced them. If your device asks for reduced motion, the root and the camera cut from place to place.
 
@@ -23,6 +23,9 @@ The page has no server of its own, and any static host will do. It doesn't run w
 - **Equivalent** means properly equivalent, by a matrix of determinant 1. So (2, 1, 3) and (2, −1, 3) are not equivalent, and the page says that only determinant −1 joins them.
 - **A matrix** with rows (p, q) and (r, s) carries f to f(px + qy, rx + sy).
 - **The list** includes imprimitive forms, marked with their common factor. The class number counts only the primitive ones.
+- **A copied list** begins with D, h and the class group, and then has one entry to a line, by a and then the size of b. An entry ends with its order and genus, or else its common factor. The text depends only on the discriminant, and copying changes no field, address or view.
+- **±** joins a form and its mirror image only when both are in the list, as in (3, ±2, 5). So b takes no sign when it's 0, or on the boundary, where b = a or a = c. The mirror image of (2, 2, 5) or (2, 1, 2) isn't reduced, and ± would count its class twice.
+- **"Copied"**, or the sentence that the browser refused, stays until the discriminant or the tab changes, or the next copy.
 - **Composing** needs forms of one discriminant, both primitive, with D at least −10,000,000. Otherwise a sentence gives the first of these that fails, f before g, and nothing is worked out. If f and g reduce to (a, b, c) and (a′, b′, c′), with m = (b + b′)/2 and e = gcd(a, a′, m), then F is the (A, B, C) of discriminant D with A = aa′/e², −A < B ≤ A, B ≡ b modulo 2a/e, B ≡ b′ modulo 2a′/e, and (m/e)B ≡ (bb′ + D)/(2e) modulo 2A. The product is F's reduced form.
 - **Inverse of f** negates f's b, and then reduces. It needs only an f that Reduce would accept. **Compose with f** is offered for any primitive form in the list, whatever f is.
 - **An order** is a form's least positive power that's in the principal class. **The class group** is written as cyclic factors, each of whose sizes divides the next. Two primitive forms share **a genus** when one is the other times a square. Genera are numbered from 1 as they first appear in order of a and then b, however the table is sorted. An imprimitive form has no order or genus.
