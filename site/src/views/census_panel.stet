@@ -2,6 +2,7 @@ import ../rules/classes { class_number }
 import ../state/census
 import ../state/study
 import ../text/notation
+import ./copy_list { CopyList }
 
 const examples = [-3, -36, -163, -479, -999_479]
 
@@ -52,6 +53,7 @@ view Summary(discriminant: Int) {
         <dd>{notation.triple(form)}</dd>
       }
     </dl>
+    <CopyList key={discriminant} discriminant={discriminant}/>
     <p class="remark">
       "Each positive definite form of this discriminant is equivalent to exactly one in the list. "
       "The class number counts the primitive ones, whose a, b and c share no factor."
