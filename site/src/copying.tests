@@ -1,6 +1,6 @@
 // Copy list, in All reduced forms. A test tab always allows copying, so test/copying.py tries a
 // refusal.
-import test_tabs { BrowserTab, css, wait }
+import test_tabs { BrowserTab, css, role, wait }
 
 import ./reading { fields_of, open, text_of }
 
@@ -89,8 +89,9 @@ test "a long list is copied whole, with no thousands commas" {
 }
 
 test "without a list, there's no Copy list" {
-  expect open_list(-56).is_visible("Copy list")
-  expect not open("/?topic=census&d={each("-5", "-10000004", "")}").is_visible("Copy list")
+  button = role(:button, "Copy list")
+  expect open_list(-56).is_visible(button)
+  expect not open("/?topic=census&d={each("-5", "-10000004", "")}").is_visible(button)
 }
 
 test "Copied lasts until the discriminant or the tab changes, and doesn't come back" {
@@ -137,4 +138,9 @@ test "the button and its notice fit on a phone" {
     expect card.x < button.x and button.x + button.width < said.x
     expect said.x + said.width < card.x + card.width and not tab.overflows_horizontally(css("html"))
   }
+}
+
+test "the guide tells of Copy list and its ±" {
+  guide = text_of(open(), "footer")
+  expect guide.contains("Copy list copies the whole list") and guide.contains("(3, ±2, 5)")
 }

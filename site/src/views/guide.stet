@@ -58,7 +58,9 @@ pub view Guide() {
         " picks a tile. "
         "If a tile or a button has replaced your forms or discriminant, the browser's Back undoes "
         "that, and Forward redoes it. The page's own Back only steps through the reduction. "
-        "To share your forms, copy the page's address."
+        "To share your forms, copy the page's address. In All reduced forms, Copy list copies the "
+        "whole list as text. It writes a form and its mirror image once, as (3, ±2, 5), if both "
+        "are reduced."
       </p>
     </div>
   </footer>
