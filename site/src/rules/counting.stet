@@ -50,7 +50,7 @@ proof fn routes_end_together(start: Form, first: Matrix, one: Form, second: Matr
   reduced_form_is_unique(first.inverse().times(second), one, other)
 }
 
-pub proof fn order_carries_on(forms: [Form], earlier: Int, later: Int) {
+proof fn order_carries_on(forms: [Form], earlier: Int, later: Int) {
   require every at in 1..forms.size { comes_before(forms[at - 1], forms[at]) }
   require 0 <= earlier < later < forms.size
 
