@@ -13,7 +13,7 @@ The page has no server of its own, and any static host will do. It doesn't run w
 
     stet run --watch    # serves it locally, and needs Node 22.15 or later
     stet test           # runs the tests, some of them in Chromium
-    stet test --scripts # also tries Ctrl-scroll, a hurried Back and the longest lists, and needs Python 3.10 and Chromium on the PATH
+    stet test --scripts # also tries Ctrl-scroll, a hurried Back, the clipboard and the longest lists, and needs Python 3.10 and Chromium on the PATH
     stet prove          # proves the claims
     stet release        # writes the site to site/dist, which works from any folder of a host
 
@@ -52,6 +52,7 @@ These are proved for every form within the limits. The files are in site/src.
 | No two different reduced forms are equivalent, on the boundary or off it. | rules/uniqueness.stet |
 | Two forms are called equivalent exactly when their reduced forms match. The matrix given then carries one to the other, by reducing the first and undoing the reduction of the second. Forms that are equivalent are never called anything else. | rules/equivalence.stet |
 | A discriminant's list has all of its reduced forms, each once, and nothing else. Each form of that discriminant is equivalent to exactly one of them. | rules/classes.stet, rules/counting.stet |
+| With each ± written out, the entries that Copy list works from give every reduced form of the discriminant once, and nothing else. They go by a and then the size of b, and a b of 0 is never paired. Writing them as text is only tested. | rules/mirrors.stet |
 | The common factor is the greatest number that divides a, b and c, and equivalent forms have the same one. The class number counts the listed forms where it's 1. | rules/classes.stet, rules/counting.stet |
 | Two forms can be composed exactly when they share a discriminant, are primitive and are within the limit. Otherwise the reason that's given is the first that applies. | rules/composition.stet |
 | F has the discriminant of f and g, and meets the definition above. Y is the one that's defined, X begins e·xz, and the identity is true for all integers x, y, z and w. Nothing overflows on the way. | rules/composition.stet |
@@ -67,6 +68,8 @@ These are proved for every form within the limits. The files are in site/src.
 
 - The list's orders, cyclic factors and genera. For every discriminant down to −1,500, the orders and genera are compared with a slow model that follows their definitions. Down to −5,000, and for six near the limit, a group with those factors has just those orders, and the genera are all one size and as many as Gauss's formula says.
 - That the longest lists appear within a second. They take 0.1 to 0.3 seconds in a desktop's Chromium, and no phone has been timed.
+- The text of a copied list, and that both forms of a ± have its order, genus or factor. The entries are compared with a slow model for every discriminant down to −3,000, and for four near the limit.
+- That Copy list reaches the clipboard, says so or tells of a refusal, and changes nothing else. Its notice is a status for screen readers, but none has been tried.
 - Reading spaces, a plus, leading zeros or an overlong number, refusing other notations, and which sentence a refusal gets.
 - Writing out forms, matrices and explanations, and the notes beside the list.
 - That the page shows what the rules work out. Page tests read back its figures, lists and drawings, and compare them with answers worked separately. That includes figures past 2⁵³, the list's later pages, and sorting it by each column.
@@ -84,8 +87,9 @@ These are proved for every form within the limits. The files are in site/src.
 
 In site/src, rules/ is the exact arithmetic and its proofs, geometry/ is the half-plane in floats, text/ reads and writes the notation and links, state/ has the page's vars, and views/ draws them.
 
-It uses Stet's look, tabs, shortcuts, icons, data_table, gestures and zoomable's buttons. Three parts were left:
+It uses Stet's look, tabs, shortcuts, icons, data_table, gestures and zoomable's buttons. Four parts were left:
 
 - `Zoomable` itself enlarges a fixed picture that has edges. The half-plane has none, and is redrawn over fifteen orders of magnitude, so it uses gestures.
 - The steps aren't a data_table, since they're a chain of buttons whose order is fixed.
 - data_table's cards for phones are off, since the list is read down its columns of numbers.
+- "Copied" isn't a toast, since it belongs by its button, and stays until the discriminant or the tab changes.
