@@ -39,7 +39,7 @@ The page has no server of its own, and any static host will do. It doesn't run w
 
 ## The rules, and how they're checked
 
-These are proved for every form within the limits. The files are in site/src.
+These are proved within the limits: a and c up to 1,000,000,000, and for lists and composition, D down to −10,000,000. The files are in site/src.
 
 | Rule | Where |
 |-|-|
@@ -47,22 +47,23 @@ These are proved for every form within the limits. The files are in site/src.
 | Every matrix has determinant 1. | rules/matrix.stet |
 | At every step the discriminant, b² − 4ac, is the starting form's, and the accumulated matrix carries the starting form exactly to the current one. | rules/form.stet, rules/reduction.stet |
 | The first matrix is the identity. Each later one is the one before times its move, on the right. A shift replaces x by x + ky, and a flip replaces (x, y) by (−y, x). | rules/reduction.stet |
-| Each step's move turns the form before it into its own. It's a shift just when b is outside −a < b ≤ a, and then it brings b inside. | rules/reduction.stet |
+| Each move turns one step's form into the next. It's a shift just when b is outside −a < b ≤ a, and then it brings b inside. | rules/reduction.stet |
 | Shifts and flips alternate, always reach a reduced form with no overflow, and stop at the first one. | rules/reduction.stet |
 | No two different reduced forms are equivalent, on the boundary or off it. | rules/uniqueness.stet |
 | Two forms are called equivalent exactly when their reduced forms match. The matrix given then carries one to the other, by reducing the first and undoing the reduction of the second. Forms that are equivalent are never called anything else. | rules/equivalence.stet |
-| A discriminant's list has all of its reduced forms, each once, and nothing else. Each form of that discriminant is equivalent to exactly one of them. | rules/classes.stet, rules/counting.stet |
+| A discriminant's list has all of its reduced forms, each once, and nothing else. Each form of that discriminant is equivalent to exactly one of them. The list's orders, genera and class group are only tested. | rules/classes.stet, rules/counting.stet |
 | With each ± written out, the entries that Copy list works from give every reduced form of the discriminant once, and nothing else. They go by a and then the size of b, and a b of 0 is never paired. Writing them as text is only tested. | rules/mirrors.stet |
 | The common factor is the greatest number that divides a, b and c, and equivalent forms have the same one. The class number counts the listed forms where it's 1. | rules/classes.stet, rules/counting.stet |
 | Two forms can be composed exactly when they share a discriminant, are primitive and are within the limit. Otherwise the reason that's given is the first that applies. | rules/composition.stet |
-| F has the discriminant of f and g, and meets the definition above. Y is the one that's defined, X begins e·xz, and the identity is true for all integers x, y, z and w. Nothing overflows on the way. | rules/composition.stet |
+| The composite F has the discriminant of f and g, and meets the definition under Composing, above. Nothing overflows on the way. | rules/composition.stet |
+| The equation that Compose shows is true for all integers: f's reduced form at (x, y), times g's at (z, w), is F(X, Y). There X begins e·xz, and Y = (a·xw + a′·yz + m·yw)/e. | rules/composition.stet |
 | The product is F's reduced form, and depends only on the classes of f and g. | rules/composition.stet, rules/group_laws.stet |
-| The product of two primitive reduced forms is another. It's commutative and associative, the principal form is its identity, and a form times its inverse is principal. | rules/group_laws.stet |
-| An order in Compose is the least positive power that's principal. That the count comes to an end is only tested. | rules/composition.stet |
+| The product of two primitive reduced forms of one discriminant is another. It's commutative and associative, the principal form is its identity, and a form times its inverse is principal. | rules/group_laws.stet |
+| An order in Compose is the form's least positive power that's principal. That the search for it always ends is only tested. | rules/composition.stet |
 | Two tiles get the same one of the six shades exactly when their matrices are in the same coset of Γ(2). | geometry/cosets.stet, geometry/tiling.stet |
-| A tile offers the form of f's class that its matrix reduces, whenever that form is within the limits. | geometry/tiling.stet |
+| A tile offers the form that the tile's matrix carries to f's reduced form, unless that's past the limits. Which tile was clicked, and where a root is drawn, are only tested. | geometry/tiling.stet |
 
-**Where the proofs stop.** They end at the values that these functions return, and say nothing of what the page passes in or draws. They're of the Stet source, and not of the JavaScript that's built from it. They assume Stet's own library, and that memory doesn't run out. A claim that names a product or an inverse of matrices assumes that it fits in 64 bits, which is proved for those that a reduction or a comparison works out.
+**Where the proofs stop.** They cover the arithmetic, and not which numbers the page hands to it, or how it shows the answers. They're of the Stet source, and not of the JavaScript that's built from it. They assume Stet's own library, and that memory doesn't run out. That matrices fit in 64 bits is proved for reducing and comparing, and checked as the page runs for the tiles.
 
 **Only tested:**
 
@@ -75,8 +76,8 @@ These are proved for every form within the limits. The files are in site/src.
 - That the page shows what the rules work out. Page tests read back its figures, lists and drawings, and compare them with answers worked separately. That includes figures past 2⁵³, the list's later pages, and sorting it by each column.
 - Finding the tiles in view and the one under the pointer, and drawing each in its shade.
 - The rest of the picture, the playback, the camera and the address. The picture uses floats, and no verdict depends on it. It leaves out tiles that are thinner than about a pixel.
-- That a reload keeps whatever was typed, and that a link's form is either shown as it was given or called garbled. A link that's cut inside its last number still has three fields, so that can't be told.
-- That Back and Forward restore every field, even straight after a burst of typing. Some fifty steps in ten seconds, as from a held Enter, pass the browser's limits, and can be merged or dropped.
+- That a link's form is either shown as it was given or called garbled. A link that's cut inside its last number, or just before a form, looks whole, so it opens with no warning.
+- That a reload keeps whatever was typed, and that Back and Forward restore every field, even straight after a burst of typing. This has a known bug, which is in REVIEWS.md: after some sixteen characters in ten seconds, a reload or Back within half a second of the last key loses the later ones. Also, some fifty steps in ten seconds, as from a held Enter, pass the browser's limits, and can be merged or dropped.
 - That Whole route keeps the root in view through every hop.
 - That fields, tabs, the table's figures, captions, the roots' letters and a tile's offer show in full, and that captions keep clear of the axis labels and each other, at a few widths from 320 pixels up. That depends on the device's fonts.
 - Dragging, pinching, the wheel, the keys and the reduced-motion setting, with simulated input in Chromium.
