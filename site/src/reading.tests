@@ -8,6 +8,37 @@ pub fn open(address: Str = "/") -> BrowserTab {
   tab
 }
 
+pub fn open_sized(width: Int, height: Int, query: Str) -> BrowserTab {
+  tab = open("/?{query}")
+  tab.resize(width, height)
+  tab
+}
+
+// A place in the window, which stays put whatever the page does.
+pub data Spot { x: F64, y: F64 }
+
+// Scrolls to the target if need be, and returns its middle.
+pub fn aim_at(tab: BrowserTab, target: Str) -> Spot {
+  tab.hover(target)
+  box = tab.bounding_box(target)
+  Spot { x: box.x + box.width / 2.0, y: box.y + box.height / 2.0 }
+}
+
+// Clicks or taps whatever is there.
+pub fn press_at(tab: BrowserTab, spot: Spot, is_touch: Bool = false) {
+  y = spot.y + scrolled(tab)
+  if is_touch {
+    tab.finger_down(css("html"), spot.x, y)
+    tab.finger_up()
+  } else {
+    tab.point_at(css("html"), spot.x, y)
+    tab.pointer_down()
+    tab.pointer_up()
+  }
+}
+
+pub fn scrolled(tab: BrowserTab) -> F64 { -tab.bounding_box(css("html")).y }
+
 pub fn enter(tab: BrowserTab, name: Str, a: Int, b: Int, c: Int) {
   tab.type("a of {name}", "{a}")
   tab.type("b of {name}", "{b}")
