@@ -3,6 +3,7 @@ import widgets/shortcuts
 import widgets/tabs
 
 import ./state/playback
+import ./state/presses
 import ./state/study { Topic }
 import ./views/census_panel { CensusPanel }
 import ./views/compare_panel { ComparePanel }
@@ -35,7 +36,7 @@ view Page() {
     }
   }
 
-  <main on.keydown={press(event)}>
+  <main on.keydown={press(event)} on.pointerdown={presses.note(event)}>
     // The tabs have their own use for the arrow keys.
     <header on.keydown={if event.key.starts_with("Arrow") { event.stop_propagation() }}>
       <hgroup>

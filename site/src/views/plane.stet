@@ -5,6 +5,7 @@ import ../geometry/tiling { Tile, tile_at, visible_tiles }
 import ../geometry/viewport { Pixel, Viewport }
 import ../rules/form { Form }
 import ../state/camera
+import ../state/presses
 import ./orbit { Offer, Orbit }
 import ./tiles { Axis, Domain, Tiles }
 
@@ -49,12 +50,15 @@ pub view Plane(label: Str, reduced: Form? = none, on.pick: Form, children: view(
   }
 
   fn lift_pointer(event: PointerEvent) {
-    if not @pointers.lift(event) { return }
+    if not @pointers.lift(event) or presses.is_stray { return }
     (_, form) = offer_at(@viewport, pixel_of(event), reduced) else return
 
     // A finger can't hover, so a tile that has no form to pick stays marked after the tap.
     @hovered = if form is none { pixel_of(event) } else { none }
-    if form is some(picked) { on.pick(picked) }
+    if form is some(picked) {
+      presses.note_tile()
+      on.pick(picked)
+    }
   }
 
   fn follow(motion: gestures.Motion, event: PointerEvent) {
