@@ -185,3 +185,57 @@ test "whatever leaves the fields alone adds no step, and nor does typing" {
 
   expect_no_step_left(tab)
 }
+
+const typed_pair: List<Text> = ["101", "17", "2503", "2503", "-17", "101"]
+
+// Types over the fields from a of f on, with Tab between them.
+fn type_steadily(tab: BrowserTab, numbers: [Text], between_keys: Duration) {
+  tab.focus("a of f")
+  tab.press("ctrl+a")
+  for at, number in numbers {
+    if at > 0 { tab.press("tab") }
+    for key in number.chars {
+      wait(between_keys)
+      tab.press("{key}")
+    }
+  }
+}
+
+fn expect_typed_pair(tab: BrowserTab) {
+  expect fields_of(tab, "f") + fields_of(tab, "g") == typed_pair
+  expect text_of(tab, "#verdict") == "Equivalent"
+}
+
+test "a reload straight after typing two forms keeps every key" {
+  set_time_limit(120s)
+  tab = open("/?topic=compare")
+  type_steadily(tab, typed_pair, 250ms)
+  expect_typed_pair(tab)
+  wait(each(50ms, 300ms))
+  tab.reload()
+  expect_typed_pair(tab)
+}
+
+test "a reload straight after typing a long form quickly keeps every key" {
+  set_time_limit(120s)
+  tab = open()
+  numbers: List<Text> = ["123456789", "-98765432", "987654321"]
+  type_steadily(tab, numbers, 125ms)
+  wait(each(50ms, 300ms))
+  tab.reload()
+  expect fields_of(tab, "f") == numbers
+}
+
+test "Back straight after typing, and then Forward, keeps every key" {
+  set_time_limit(120s)
+  tab = open("/?topic=compare")
+  tab.click("Mirror images")
+  type_steadily(tab, typed_pair, 250ms)
+  wait(300ms)
+  tab.back()
+  expect fields_of(tab, "f") + fields_of(tab, "g") == ["24", "-67", "47", "9", "25", "18"]
+  tab.forward()
+  expect_typed_pair(tab)
+  tab.reload()
+  expect_typed_pair(tab)
+}
