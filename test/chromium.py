@@ -10,25 +10,30 @@ import subprocess
 import sys
 import tempfile
 import threading
+import time
 
 TIME_LIMIT_SECONDS = 120
 
 
 class Tab:
-    def __init__(self, browser):
-        self.browser, self.last_id, self.session = browser, 0, {}
+    def __init__(self, browser, home):
+        self.browser, self.home, self.last_id, self.session = browser, home, 0, {}
         target = self.call("Target.createTarget", url="about:blank")
         self.session = self.call("Target.attachToTarget", flatten=True, **target)
 
     def call(self, method, **params):
+        reply = self.send(method, **params)
+        assert "result" in reply, reply
+        return reply["result"]
+
+    def send(self, method, **params):
         self.last_id += 1
         request = {"id": self.last_id, "method": method, "params": params, **self.session}
         self.browser.stdin.write(json.dumps(request).encode() + b"\0")
         self.browser.stdin.flush()
         while (reply := self.receive()).get("id") != self.last_id:
             pass
-        assert "result" in reply, reply
-        return reply["result"]
+        return reply
 
     def receive(self):
         message = bytearray()
@@ -42,6 +47,18 @@ class Tab:
         reply = self.call("Runtime.evaluate", expression=script, **options)
         assert "exceptionDetails" not in reply, reply
         return reply["result"].get("value")
+
+    def load(self, method, **params):
+        """Makes a call that leads to another document, and waits until that has been drawn."""
+        before = self.evaluate("performance.timeOrigin")
+        self.call(method, **params)
+        is_drawn = f"performance.timeOrigin != {before} && !!document.querySelector('input')"
+        while True:
+            # A question that's asked as the old document goes gets an error.
+            reply = self.send("Runtime.evaluate", expression=is_drawn)
+            if "result" in reply and reply["result"]["result"].get("value"):
+                return
+            time.sleep(0.02)
 
 
 @contextlib.contextmanager
@@ -66,8 +83,8 @@ def open_site():
         command = ["sh", "-c", 'exec "$@" 3<&0 4>&1 >/dev/null', "sh", chromium, *flags]
         with subprocess.Popen(command, stdin=subprocess.PIPE, stdout=subprocess.PIPE) as browser:
             try:
-                tab = Tab(browser)
-                tab.call("Page.navigate", url=f"http://127.0.0.1:{server.server_port}/")
+                tab = Tab(browser, home=f"http://127.0.0.1:{server.server_port}/")
+                tab.load("Page.navigate", url=tab.home)
                 yield tab
             finally:
                 browser.terminate()
