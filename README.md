@@ -34,9 +34,17 @@ The page has no server of its own, and any static host will do. It doesn't run w
 - **A minus** can be a hyphen, the printed − or an en dash, at the start of any field. Commas and other notations are refused.
 - **A garbled link** gives f or g, but not as three fields, or has a line break inside a number. That form's fields, or the discriminant's, open empty, with a sentence, and nothing is worked out for it. It stays so, even after a reload, until it's typed in or replaced. The rest of the link still counts. A form that's left out opens as the usual one, and an unknown topic as Reduce.
 - **The browser's Back** undoes a pick of a tile, an example, Scramble f, Same as f, Use as f, Compare with f, Compose with f, Use product as f or Inverse of f. Each is one step in the history, if it changes what's in the fields of f, g or the discriminant. Back restores the tab and those fields exactly, with the reduction paused at step 0, and Forward redoes the change. Typing, stepping, playing, zooming and choosing a tab add no step. Changing f makes the list follow f.
+- **A reload,** or Back and then Forward, gives the tab and the fields as they were last seen, however soon it comes. In a burst of typing the address waits for half a second's pause, so each step's latest fields are also kept in the tab's session storage, which goes when the tab is closed.
 - **A repeated click** does nothing if the first click put another button, field or tile in that place, as by opening a tab, moving the layout or moving the camera. A repeat is a click within 8 pixels, or a tap within 30, that comes within 1.5 seconds of the last. If the mouse hasn't moved at all, a click is a repeat however late it comes, unless the button that was clicked has gone, as with its tab. Moving away, the wheel or the browser's Back starts afresh. Every click counts on a button that stays in place.
 - **Captions** are drawn over the routes, and move up or down to keep clear of the axis labels, the discs and each other. Discs that would overlap stand side by side, and a dot marks each true root, unless a third disc stands on it. In Compose only F has a caption, and if the root of f or g is out of view, its disc waits at the edge with an arrow toward it.
 - **A narrow table** puts each row's notes under its numbers, and on a small phone its button too. Blank orders and genera sort last, both ways.
+
+## Limits of links and Back
+
+- **A cut link** looks whole if it's cut inside its last number, or just before a form. It opens with no warning, and the answer is for the fields that it shows.
+- **A link whose `&` has become `&amp;`** loses all that follows its first part. The usual forms open in place of those, with no warning.
+- **A held Enter** can make some fifty steps in ten seconds, which passes the browser's limits. Later steps can then be merged or dropped, so Back skips them.
+- **A browser that lacks the Navigation API, or refuses session storage,** has only the address to keep the fields in. There each key is saved to it at once, and counts toward those fifty. Past them, a reload or Back can lose the last moment's keys.
 
 ## The rules, and how they're checked
 
@@ -77,8 +85,8 @@ These are proved within the limits: a and c up to 1,000,000,000, and for lists a
 - That the page shows what the rules work out. Page tests read back its figures, lists and drawings, and compare them with answers worked separately. That includes figures past 2⁵³, the list's later pages, and sorting it by each column.
 - Finding the tiles in view and the one under the pointer, and drawing each in its shade.
 - The rest of the picture, the playback, the camera and the address. The picture uses floats, and no verdict depends on it. It leaves out tiles that are thinner than about a pixel.
-- That a link's form is either shown as it was given or called garbled. A link that's cut inside its last number, or just before a form, looks whole, so it opens with no warning.
-- That a reload keeps whatever was typed, and that Back and Forward restore every field, even straight after a burst of typing. This has a known bug, which is in REVIEWS.md: after some sixteen characters in ten seconds, a reload or Back within half a second of the last key loses the later ones. Also, some fifty steps in ten seconds, as from a held Enter, pass the browser's limits, and can be merged or dropped.
+- That a link's form is either shown as it was given or called garbled.
+- That a reload keeps whatever was typed, and that Back and Forward restore every field, even straight after a burst of keys or clicks.
 - That Whole route keeps the root in view through every hop.
 - That fields, tabs, the table's figures, captions, the roots' letters and a tile's offer show in full, and that captions keep clear of the axis labels and each other, at a few widths from 320 pixels up. That depends on the device's fonts.
 - Dragging, pinching, the wheel, the keys and the reduced-motion setting, with simulated input in Chromium.
