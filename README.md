@@ -28,6 +28,7 @@ The page has no server of its own, and any static host will do. It doesn't run w
 - **"Copied"**, or the sentence that the browser refused, stays until the discriminant or the tab changes, or the next copy.
 - **Composing** needs forms of one discriminant, both primitive, with D at least −10,000,000. Otherwise a sentence gives the first of these that fails, f before g, and nothing is worked out. If f and g reduce to (a, b, c) and (a′, b′, c′), with m = (b + b′)/2 and e = gcd(a, a′, m), then F is the (A, B, C) of discriminant D with A = aa′/e², −A < B ≤ A, B ≡ b modulo 2a/e, B ≡ b′ modulo 2a′/e, and (m/e)B ≡ (bb′ + D)/(2e) modulo 2A. The product is F's reduced form.
 - **Inverse of f** negates f's b, and then reduces. It needs only an f that Reduce would accept. **Compose with f** is offered for any primitive form in the list, whatever f is.
+- **Use product as f** and **Inverse of f** are above the fields, so they stay under the pointer as the numbers grow and shrink.
 - **An order** is a form's least positive power that's in the principal class. **The class group** is written as cyclic factors, each of whose sizes divides the next. Two primitive forms share **a genus** when one is the other times a square. Genera are numbered from 1 as they first appear in order of a and then b, however the table is sorted. An imprimitive form has no order or genus.
 - **Limits.** a and c go up to 1,000,000,000, which keeps the arithmetic exact and the root drawable. A list goes down to D = −10,000,000, past which the search would hold up the page. Anything larger is refused with a sentence, whether it's typed or is a tile's form. Scramble leaves out a move that would pass the limit.
 - **No server** means a static host. The page needn't open from a file.

@@ -7,7 +7,7 @@ import ./state/presses
 import ./state/study { Topic }
 import ./views/census_panel { CensusPanel }
 import ./views/compare_panel { ComparePanel }
-import ./views/compose_panel { ComposePanel }
+import ./views/compose_panel { ComposeButtons, ComposePanel }
 import ./views/form_fields { FormFields }
 import ./views/guide { Guide }
 import ./views/reduce_panel { ReducePanel }
@@ -55,6 +55,7 @@ view Page() {
     </header>
     <tabs.Panel id="topics" class="workspace">
       <div class="panel stack">
+        if study.topic is :compose { <ComposeButtons/> }
         <FormFields name="f" input={study.first_input} on.enter={study.enter_first(value)}/>
         match study.topic {
           :reduce => <ReducePanel/>

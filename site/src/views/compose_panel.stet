@@ -19,14 +19,18 @@ const examples: List<Example> = [
   },
 ]
 
-pub view ComposePanel() {
-  <FormFields name="g" input={study.second_input} on.enter={study.enter_second(value)}/>
+// These get clicked again and again, so they go above the fields, whose height changes.
+pub view ComposeButtons() {
   <div class="row">
     <button disabled={study.composite is none} on.click={study.use_product()}>
       "Use product as f"
     </button>
     <button disabled={study.first is none} on.click={study.invert()}>"Inverse of f"</button>
   </div>
+}
+
+pub view ComposePanel() {
+  <FormFields name="g" input={study.second_input} on.enter={study.enter_second(value)}/>
   <div class="examples" role="group" aria-label="Examples">
     for example in examples {
       <button class="small" on.click={study.show_both(example.f, example.g)}>
