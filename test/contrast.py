@@ -4,18 +4,21 @@
 Stet's test tabs can't force colors, so this drives Chromium through its debugging pipe. It measures
 what was painted, since forced colors paint things that no style names.
 """
+import itertools
+
 from chromium import open_site
 
 LEAST_CONTRAST = 4.5
 
 # At this many pixels to a CSS pixel, even a thin stroke reaches its full color.
-WINDOW = {"width": 1280, "height": 1200, "deviceScaleFactor": 2, "mobile": False}
+WINDOW = {"width": 1280, "height": 900, "deviceScaleFactor": 2, "mobile": False}
 
 # Gives a function from a box to the luminance of each pixel in it, as WCAG defines that.
 READ_PICTURE = """async png => {
   const bytes = Uint8Array.from(atob(png), letter => letter.charCodeAt(0))
   const picture = await createImageBitmap(new Blob([bytes]))
-  const pen = new OffscreenCanvas(picture.width, picture.height).getContext("2d")
+  const canvas = new OffscreenCanvas(picture.width, picture.height)
+  const pen = canvas.getContext("2d", { willReadFrequently: true })
   pen.drawImage(picture, 0, 0)
   const linear = byte => byte <= 10 ? byte / 3294.6 : ((byte / 255 + 0.055) / 1.055) ** 2.4
   return ({ x, y, width, height }) => {
@@ -37,6 +40,24 @@ READ_TEXTS = """(selector, luminances, contrast) =>
     return [element.textContent, Math.max(...shades.map(([shade]) => contrast(shade, ground)))]
   })"""
 
+# Gives, for each current step, the share of its pixels that differ starkly from the picture before.
+READ_MARKS = """(before, now, contrast) =>
+  [...document.querySelectorAll(".chain [aria-current]")].map(step => {
+    const box = step.getBoundingClientRect()
+    const [was, is] = [before(box), now(box)]
+    return is.filter((shade, at) => contrast(shade, was[at]) >= 3).length / is.length
+  })"""
+
+ALL_TEXTS = ".chain :is(small, .triple, .matrix span), .axis text, #polynomial"
+
+# Between them, these make a first step, a middle one and a last one current.
+STEP_COUNTS = {
+    "topic=reduce&f=4_-3_2": 3,
+    "topic=compare&f=2_5_6&g=2_-3_4": 2,
+    "topic=compose&f=2_1_3&g=1_1_6": 1,
+    "topic=census": 0,
+}
+
 CURRENT_FIGURES = ".chain [aria-current] :is(.triple, .matrix span)"
 
 
@@ -52,15 +73,19 @@ def click_next():
     tab.evaluate("""(async () => {
       const step = () => document.querySelector("#progress").textContent
       const before = step()
-      void [...document.querySelectorAll("button")].find(it => it.innerText.includes("Next")).click()
+      const buttons = [...document.querySelectorAll("button")]
+      buttons.find(button => button.innerText.includes("Next")).click()
       while (step() == before) { await new Promise(requestAnimationFrame) }
     })()""")
 
 
-def take_picture(name):
+def take_picture():
+    """Names it `now` in the page, and the one before it `before`."""
+    tab.evaluate("new Promise(requestAnimationFrame)")
     tab.evaluate("Promise.allSettled(document.getAnimations().map(it => it.finished))")
     png = tab.call("Page.captureScreenshot", optimizeForSpeed=True)["data"]
-    tab.evaluate(f"({READ_PICTURE})('{png}').then(read => {{ window.{name} = read }})")
+    keep = "read => { window.before = window.now; window.now = read }"
+    tab.evaluate(f"({READ_PICTURE})('{png}').then({keep})")
 
 
 def read(selector, where):
@@ -82,6 +107,20 @@ with open_site() as tab:
             where = f"{topic}, {scheme}, forced"
             open_topic(f"topic={topic}", scheme, "active")
             click_next()
-            take_picture("now")
+            take_picture()
             assert " ".join(read(CURRENT_FIGURES, where)) == figures, where
             read(".axis text", where)
+
+    themes = itertools.product(["light", "dark"], ["active", "none"])
+    for (scheme, forced_colors), (query, steps) in itertools.product(themes, STEP_COUNTS.items()):
+        where = f"{query}, {scheme}, forced colors {forced_colors}"
+        open_topic(query, scheme, forced_colors)
+        take_picture()
+        read(ALL_TEXTS, where)
+        for step in range(1, steps):
+            tab.evaluate(f"document.querySelectorAll('.chain button')[{step}].click()")
+            take_picture()
+            read(ALL_TEXTS, where)
+            if forced_colors == "active":
+                marks = tab.evaluate(f"({READ_MARKS})(before, now, {CONTRAST})")
+                assert marks and min(marks) > 0.05, f"{where}: the step doesn't stand out: {marks}"
