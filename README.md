@@ -38,6 +38,7 @@ The page has no server of its own, and any static host will do. It doesn't run w
 - **A reload,** or Back and then Forward, gives the tab and the fields as they were last seen, however soon it comes. In a burst of typing the address waits for half a second's pause, so each step's latest fields are also kept in the tab's session storage, which goes when the tab is closed.
 - **A repeated click** does nothing if the first click put another button, field or tile in that place, as by opening a tab, moving the layout or moving the camera. A repeat is a click within 8 pixels, or a tap within 30, that comes within 1.5 seconds of the last. If the mouse hasn't moved at all, a click is a repeat however late it comes, unless the button that was clicked has gone, as with its tab. Moving away, the wheel or the browser's Back starts afresh. Every click counts on a button that stays in place.
 - **Captions** are drawn over the routes, and move up or down to keep clear of the axis labels, the discs and each other. Discs that would overlap stand side by side, and a dot marks each true root, unless a third disc stands on it. In Compose only F has a caption, and if the root of f or g is out of view, its disc waits at the edge with an arrow toward it.
+- **With forced colors,** as in a high-contrast theme, the current step takes the system's highlight, and the picture keeps its own colors.
 - **A narrow table** puts each row's notes under its numbers, and on a small phone its button too. Blank orders and genera sort last, both ways.
 
 ## Limits of links and Back

@@ -22,4 +22,11 @@ button:hover { border-color: var(--ink) }
 button[aria-current] { border-color: var(--ink); box-shadow: 0 0 0 2px var(--ink) }
 
 small { color: var(--muted-foreground); font-size: 0.85rem }
+li:last-child small { color: inherit }
 .triple { font-size: 1.1rem }
+
+/* With forced colors, the look gives the current step HighlightText, which needs its own ground. */
+@media (forced-colors: active) {
+  li button[aria-current] { background: Highlight; color: HighlightText }
+  small { color: inherit }
+}

@@ -1,6 +1,9 @@
 /* The buttons get a strip above the picture, where they can't cover a caption. */
 .plane { position: relative; overflow: hidden; padding-top: 3.25rem; border-radius: 0.9rem; background: var(--night) }
 
+/* Forced colors would replace the night sky, but not the pale labels that are drawn on it. */
+.plane { forced-color-adjust: none }
+
 /* The picture only moves sideways, so a finger that goes up or down still scrolls the page. */
 svg { display: block; width: 100%; user-select: none; touch-action: pan-y; cursor: grab }
 svg.offering { cursor: pointer }
