@@ -1,5 +1,5 @@
 // A button in the list opens another tab, whose answer may be far from where the button was.
-import test_tabs { BrowserTab, css }
+import test_tabs { BrowserTab, css, wait }
 
 import ./reading { aim_at, fields_of, open_sized, press_at, scrolled, text_of }
 
@@ -43,4 +43,56 @@ test "on a desktop, Compare with f leaves the page at its top" {
   tab.click("Show (2, −1, 3)")
   tab.click("Compare with f")
   expect text_of(tab, "#verdict") == "Not equivalent" and scrolled(tab) == 0.0
+}
+
+// Each has a form f, a button, and what that button answers with. The alerts are refusals.
+const answers: List<(Text, Text, Text)> = [
+  ("2_1_60", "Use as f", "#plane"),
+  ("2_1_60", "Compare with f", "#verdict"),
+  ("2_1_60", "Compose with f", "#product"),
+  ("1_0_1000000", "Compose with f", ".alert"),
+  ("1_5_1", "Compare with f", ".alert"),
+  ("7", "Compose with f", ".alert"),
+]
+
+test "in any window, by pointer or key, each answer is in view at once, and stays" {
+  set_time_limit(5m)
+  (width, height, is_by_key) =
+    each((320, 560, false), (390, 750, true), (800, 400, false), (1280, 800, true))
+
+  tab = open_sized(width, height, "")
+  tab.set_reduced_motion(is_by_key)
+  for (f, button, answer) in answers {
+    tab.visit("/?topic=census&f={f}&d=-479")
+    tab.type("Rows per page", "25")
+    tab.click("Show (2, −1, 60)")
+    if is_by_key { tab.press_in(button, "enter") } else { tab.click(button) }
+    expect is_in_view(tab, answer, F64(height))
+    place = scrolled(tab)
+    wait(2s)
+    expect scrolled(tab) == place
+  }
+}
+
+test "an answer that's in view, even at the window's edge, scrolls nothing" {
+  set_time_limit(3m)
+  (f, button, answer) = answers[each(0..answers.size)]
+  tab = open_sized(1280, 700, "topic=census&f={f}&d=-479")
+  tab.click("Show (2, −1, 60)")
+  tab.click(button)
+  edge = (scrolled(tab) + tab.bounding_box(css(answer)).y).floor() - 2.0
+  tab.back()
+  tab.click("Show (2, −1, 60)")
+  tab.scroll_by(css("html"), 0, edge - scrolled(tab))
+  expect scrolled(tab) == edge
+  tab.click(button)
+  expect scrolled(tab) == edge
+}
+
+test "a click that stays in its tab scrolls nothing, though the answer is out of view" {
+  set_time_limit(120s)
+  (topic, button) = each(("compare", "Mirror images"), ("compose", "Use product as f"))
+  tab = open_sized(390, 400, "topic={topic}")
+  tab.click(button)
+  expect scrolled(tab) == 0.0 and not is_in_view(tab, "#verdict, #product", 400.0)
 }
