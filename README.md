@@ -35,6 +35,7 @@ The page has no server of its own, and any static host will do. It doesn't run w
 - **A minus** can be a hyphen, the printed − or an en dash, at the start of any field. Commas and other notations are refused.
 - **A garbled link** gives f or g, but not as three fields, or has a line break inside a number. That form's fields, or the discriminant's, open empty, with a sentence, and nothing is worked out for it. It stays so, even after a reload, until it's typed in or replaced. The rest of the link still counts. A form that's left out opens as the usual one, and an unknown topic as Reduce.
 - **The browser's Back** undoes a pick of a tile, an example, Scramble f, Same as f, Use as f, Compare with f, Compose with f, Use product as f or Inverse of f. Each is one step in the history, if it changes what's in the fields of f, g or the discriminant. Back restores the tab and those fields exactly, with the reduction paused at step 0, and Forward redoes the change. Typing, stepping, playing, zooming and choosing a tab add no step. Changing f makes the list follow f.
+- **Use as f, Compare with f and Compose with f** bring their answer into view: the picture, the verdict or the product, or else the sentence that says why there's none. If it's in view already, nothing scrolls. The page cuts to it without a glide, with or without reduced motion.
 - **A reload,** or Back and then Forward, gives the tab and the fields as they were last seen, however soon it comes. In a burst of typing the address waits for half a second's pause, so each step's latest fields are also kept in the tab's session storage, which goes when the tab is closed.
 - **A repeated click** does nothing if the first click put another button, field or tile in that place, as by opening a tab, moving the layout or moving the camera. A repeat is a click within 8 pixels, or a tap within 30, that comes within 1.5 seconds of the last. If the mouse hasn't moved at all, a click is a repeat however late it comes, unless the button that was clicked has gone, as with its tab. Moving away, the wheel or the browser's Back starts afresh. Every click counts on a button that stays in place.
 - **Captions** are drawn over the routes, and move up or down to keep clear of the axis labels, the discs and each other. Discs that would overlap stand side by side, and a dot marks each true root, unless a third disc stands on it. In Compose only F has a caption, and if the root of f or g is out of view, its disc waits at the edge with an arrow toward it.

@@ -19,6 +19,9 @@
 
 html, body { background: var(--paper) }
 
+/* What's scrolled into view stops short of the window's edge, with room for its card's top. */
+#verdict, #product, .alert { scroll-margin-block: 2rem }
+
 .math {
   font-family: var(--font-math);
   font-variant-numeric: lining-nums;

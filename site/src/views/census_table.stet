@@ -5,8 +5,9 @@ import ../rules/class_group { ClassGroup }
 import ../rules/classes { common_factor }
 import ../rules/form { Form }
 import ../state/census
-import ../state/study
+import ../state/study { Topic }
 import ../text/notation
+import ./answer
 
 const page_size = 10
 
@@ -85,15 +86,18 @@ view Notes(form: Form) {
 }
 
 view Picked(form: Form) {
+  fn study_in(topic: Topic) {
+    if topic is :reduce { study.show_first(form) } else { study.show_second(form, topic: topic) }
+    answer.bring_into_view()
+  }
+
   <div class="row remark">
     <span class="picked math">{notation.triple(form)}</span>
     <div class="row end">
-      <button class="small" on.click={study.show_first(form)}>"Use as f"</button>
-      <button class="small" on.click={study.show_second(form)}>"Compare with f"</button>
+      <button class="small" on.click={study_in(:reduce)}>"Use as f"</button>
+      <button class="small" on.click={study_in(:compare)}>"Compare with f"</button>
       if common_factor(form) == 1 {
-        <button class="small" on.click={study.show_second(form, topic: :compose)}>
-          "Compose with f"
-        </button>
+        <button class="small" on.click={study_in(:compose)}>"Compose with f"</button>
       }
     </div>
   </div>

@@ -8,6 +8,9 @@
 svg { display: block; width: 100%; user-select: none; touch-action: pan-y; cursor: grab }
 svg.offering { cursor: pointer }
 
+/* When the picture is scrolled into view, the strip comes with it. */
+svg { scroll-margin-block: 4rem 0.75rem }
+
 /* Only Tab gives this the focus, so that the arrows still step after a click on the picture. */
 .keys { position: absolute; inset: 0; border-radius: inherit; pointer-events: none }
 .keys:focus-visible { outline: 3px solid var(--chalk); outline-offset: -6px }
