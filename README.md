@@ -12,8 +12,8 @@ Enter a positive definite form ax² + bxy + cy², and watch Gauss reduction shif
 The page has no server of its own, and any static host will do. It doesn't run when it's opened as a file. It's written in Stet, whose pages are experimental, and it has only been tried in Chromium.
 
     stet run --watch    # serves it locally, and needs Node 22.15 or later
-    stet test           # runs the tests, some of them in Chromium
-    stet test --scripts # also tries Ctrl-scroll, a hurried Back, the clipboard and the longest lists, and needs Python 3.10 and Chromium on the PATH
+    stet test           # runs the tests, most of the page's in Chromium
+    stet test --scripts # also tries Ctrl-scroll, a hurried Back or reload, forced colors, the clipboard and the longest lists, and needs Python 3.10 and Chromium on the PATH
     stet prove          # proves the claims
     stet release        # writes the site to site/dist, which works from any folder of a host
 
@@ -90,6 +90,8 @@ These are proved within the limits: a and c up to 1,000,000,000, and for lists a
 - The rest of the picture, the playback, the camera and the address. The picture uses floats, and no verdict depends on it. It leaves out tiles that are thinner than about a pixel.
 - That a link's form is either shown as it was given or called garbled.
 - That a reload keeps whatever was typed, and that Back and Forward restore every field, even straight after a burst of keys or clicks.
+- That a repeated click does nothing to what the first one brought, that Compose's two buttons stay in place, and that a listed form's answer comes into view. Each is tried at a few widths from 320 or 390 pixels up, with a simulated mouse and finger.
+- That the steps and the axis labels have a contrast of 4.5 to 1 in every tab, light and dark, with and without forced colors, and that a current step stands out with them. That's measured on Chromium's emulation, and no real contrast theme has been tried.
 - That Whole route keeps the root in view through every hop.
 - That fields, tabs, the table's figures, captions, the roots' letters and a tile's offer show in full, and that captions keep clear of the axis labels and each other, at a few widths from 320 pixels up. That depends on the device's fonts.
 - Dragging, pinching, the wheel, the keys and the reduced-motion setting, with simulated input in Chromium.
@@ -100,9 +102,10 @@ These are proved within the limits: a and c up to 1,000,000,000, and for lists a
 
 In site/src, rules/ is the exact arithmetic and its proofs, geometry/ is the half-plane in floats, text/ reads and writes the notation and links, state/ has the page's vars, and views/ draws them.
 
-It uses Stet's look, tabs, shortcuts, icons, data_table, gestures and zoomable's buttons. Four parts were left:
+It uses Stet's look, tabs, shortcuts, icons, data_table, gestures and zoomable's buttons. Five parts were left:
 
 - `Zoomable` itself enlarges a fixed picture that has edges. The half-plane has none, and is redrawn over fifteen orders of magnitude, so it uses gestures.
+- gestures' `Taps` only says that two taps are a double one. A stray click can come later, and depends on what the first one moved.
 - The steps aren't a data_table, since they're a chain of buttons whose order is fixed.
 - data_table's cards for phones are off, since the list is read down its columns of numbers.
 - "Copied" isn't a toast, since it belongs by its button, and stays until the discriminant or the tab changes.
