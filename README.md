@@ -42,12 +42,14 @@ The page has no server of its own, and any static host will do. It doesn't run w
 - **With forced colors,** as in a high-contrast theme, the current step takes the system's highlight, and the picture keeps its own colors.
 - **A narrow table** puts each row's notes under its numbers, and on a small phone its button too. Blank orders and genera sort last, both ways.
 
-## Limits of links and Back
+## Limits of links, Back and clicks
 
 - **A cut link** looks whole if it's cut inside its last number, or just before a form. It opens with no warning, and the answer is for the fields that it shows.
 - **A link whose `&` has become `&amp;`** loses all that follows its first part. The usual forms open in place of those, with no warning.
 - **A held Enter** can make some fifty steps in ten seconds, which passes the browser's limits. Later steps can then be merged or dropped, so Back skips them.
 - **A browser that lacks the Navigation API, or refuses session storage,** has only the address to keep the fields in. There each key is saved to it at once, and counts toward those fifty. Past them, a reload or Back can lose the last moment's keys.
+- **On a phone,** the browser's Back to a long list can land in the guide, below the list.
+- **Scramble f and Next page** can move from under the pointer, and a repeated click there then does nothing.
 
 ## The rules, and how they're checked
 
