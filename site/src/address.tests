@@ -1,12 +1,12 @@
 import test_tabs { css, wait }
 
-import ./reading { enter, open, text_of }
+import ./driving { enter, open, open_topic }
+import ./reading { text_of }
 
 with test_tabs
 
 test "a link brings back the topic, both forms and the discriminant" {
-  tab = open()
-  tab.click("Compare")
+  tab = open_topic("Compare")
   enter(tab, "f", 1, 0, 5)
   enter(tab, "g", 2, -2, 3)
   tab.click("All reduced forms")

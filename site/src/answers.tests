@@ -1,7 +1,8 @@
 // A button in the list opens another tab, whose answer may be far from where the button was.
 import test_tabs { BrowserTab, css, wait }
 
-import ./reading { aim_at, fields_of, open_sized, press_at, scrolled, text_of }
+import ./driving { aim_at, open_sized, press_at }
+import ./reading { fields_of, fields_of_both, scrolled, text_of }
 
 with test_tabs
 
@@ -21,14 +22,14 @@ fn tap_on_phone(button: Str) -> BrowserTab {
 test "on a phone, a tap or two on Compare with f shows the verdict" {
   set_time_limit(120s)
   tab = tap_on_phone("Compare with f")
-  expect fields_of(tab, "f") + fields_of(tab, "g") == ["2", "1", "60", "2", "-1", "60"]
+  expect fields_of_both(tab) == ["2", "1", "60", "2", "-1", "60"]
   expect text_of(tab, "#verdict") == "Not equivalent" and is_in_view(tab, "#verdict", 750.0)
 }
 
 test "on a phone, a tap or two on Compose with f shows the product" {
   set_time_limit(120s)
   tab = tap_on_phone("Compose with f")
-  expect fields_of(tab, "f") + fields_of(tab, "g") == ["2", "1", "60", "2", "-1", "60"]
+  expect fields_of_both(tab) == ["2", "1", "60", "2", "-1", "60"]
   expect text_of(tab, "#product") == "Product (1, 1, 120)" and is_in_view(tab, "#product", 750.0)
 }
 

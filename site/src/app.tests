@@ -1,6 +1,7 @@
 import test_tabs { css, wait }
 
-import ./reading { enter, is_marked_at, open, text_of }
+import ./driving { enter, open }
+import ./reading { is_marked_at, text_of }
 
 with test_tabs
 

@@ -1,18 +1,19 @@
 import test_tabs { BrowserTab, css, wait }
 
-import ./reading { enter, is_marked_at, open, text_of, tick_at, translation }
+import ./driving { click_tile, enter, open }
+import ./reading { is_marked_at, scale_of, text_of, tick_at, translation }
 
 with test_tabs
 
 test "the buttons zoom, and the root keeps its place on the axis" {
   tab = open()
-  unit = tick_at(tab, "1") - tick_at(tab, "0")
+  unit = scale_of(tab).unit
   tab.click("Zoom out")
-  expect (tick_at(tab, "1") - tick_at(tab, "0")).is_near(unit / 2.0, 0.01)
+  expect scale_of(tab).unit.is_near(unit / 2.0, 0.01)
   expect is_marked_at(tab, "f", 1.396, 0.1)
   tab.click("Whole route")
   wait(2s)
-  expect (tick_at(tab, "1") - tick_at(tab, "0")).is_near(unit, 0.01)
+  expect scale_of(tab).unit.is_near(unit, 0.01)
 }
 
 test "a root that is too deep to see is followed, and stays in the middle" {
@@ -61,8 +62,7 @@ test "a click on a tile starts from the form that it offered, and the axis offer
   expect text_of(tab, "#offer") == "Click for (2, 5, 6)"
   dot = tab.attribute(css(".offered-root"), "d") else panic("the offer has no root")
   expect tab.attribute(css(".orbit"), "d")?.contains(dot) == true
-  tab.pointer_down()
-  tab.pointer_up()
+  click_tile(tab, tick_at(tab, "−1"), 100)
   expect text_of(tab, ".chain .triple") == "(2, 5, 6) (2, 1, 3)"
 }
 
@@ -104,14 +104,8 @@ test "f's class has faint dots on its route and off it, and its mirror image has
   }
 
   // These are the roots of (24, −13, 2), which is in f's class, and of (2, −1, 3).
-  expect dots.contains(dot_at(tab, 13.0 / 48.0, (23.0).sqrt() / 48.0))
-  expect not dots.contains(dot_at(tab, 0.25, (23.0).sqrt() / 4.0))
-}
-
-fn dot_at(tab: BrowserTab, x: F64, y: F64) -> Text {
-  (zero, axis) = (tick_at(tab, "0"), translation(tab, ".axis").1)
-  unit = tick_at(tab, "1") - zero
-  "M{(zero + x * unit).to_fixed(1)} {(axis - y * unit).to_fixed(1)}h0"
+  expect dots.contains(scale_of(tab).dot(13.0 / 48.0, (23.0).sqrt() / 48.0))
+  expect not dots.contains(scale_of(tab).dot(0.25, (23.0).sqrt() / 4.0))
 }
 
 fn marker_place(tab: BrowserTab) -> Text {

@@ -1,23 +1,18 @@
-import test_tabs { BrowserTab, css, wait }
+import test_tabs { css, wait }
 
-import ./reading { enter, open, text_of, tick_at, translation }
+import ./driving { enter, open_list, open_topic }
+import ./reading { scale_of, text_of }
 
 with test_tabs
 
-fn open_list() -> BrowserTab {
-  tab = open()
-  tab.click("All reduced forms")
-  tab
-}
-
 test "the list is that of f's discriminant, with f's class marked" {
-  tab = open_list()
+  tab = open_topic("All reduced forms")
   expect text_of(tab, "#count, #class-number") == "3 reduced forms h(−23) = 3"
   expect text_of(tab, ".coefficient, .badge") == "1 1 6 principal boundary 2 −1 3 2 1 3 class of f"
 }
 
 test "a form that isn't primitive is listed and drawn, but not counted in h" {
-  tab = open_list()
+  tab = open_topic("All reduced forms")
   tab.click("−36")
   wait(2s)
   expect text_of(tab, "#count, #class-number") == "3 reduced forms h(−36) = 2"
@@ -26,16 +21,13 @@ test "a form that isn't primitive is listed and drawn, but not counted in h" {
   expect tab.count(css(".marker, #higher")) == 0
 
   // The roots are 3i, (−1 + 3i) / 2 and i.
-  (zero, axis) = (tick_at(tab, "0"), translation(tab, ".axis").1)
-  unit = tick_at(tab, "1") - zero
-  dots = [(0.0, 3.0), (-0.5, 1.5), (0.0, 1.0)].map(
-    ((x, y)) => "M{(zero + x * unit).to_fixed(1)} {(axis - y * unit).to_fixed(1)}h0"
-  )
+  scale = scale_of(tab)
+  dots = [scale.dot(0.0, 3.0), scale.dot(-0.5, 1.5), scale.dot(0.0, 1.0)]
   expect tab.attribute(css("#roots"), "d") == dots.join("")
 }
 
 test "a new f takes the list back from a typed discriminant" {
-  tab = open_list()
+  tab = open_topic("All reduced forms")
   tab.type("Discriminant", "-47")
   expect text_of(tab, "#class-number") == "h(−47) = 5"
   enter(tab, "f", 1, 1, 41)
@@ -43,7 +35,7 @@ test "a new f takes the list back from a typed discriminant" {
 }
 
 test "a discriminant that can't be listed says why" {
-  tab = open_list()
+  tab = open_topic("All reduced forms")
   for (typed, reason) in [
     ("-", "whole number"), ("0", "negative"), ("-5", "0 or 1 modulo 4"), ("-6", "0 or 1 modulo 4"),
     ("-10000003", "−10,000,000"),
@@ -54,7 +46,7 @@ test "a discriminant that can't be listed says why" {
 }
 
 test "the largest list comes in pages, and Show goes to a root that's out of view" {
-  tab = open_list()
+  tab = open_topic("All reduced forms")
   tab.type("Discriminant", "-10000000")
   wait(2s)
 
@@ -67,7 +59,7 @@ test "the largest list comes in pages, and Show goes to a root that's out of vie
 }
 
 test "a listed form can be compared with f, or take its place" {
-  tab = open_list()
+  tab = open_topic("All reduced forms")
   tab.click("Show (2, −1, 3)")
   tab.click("Compare with f")
   expect text_of(tab, "#verdict, .outcome span") == "Not equivalent (2, 1, 3) (2, −1, 3)"
@@ -77,7 +69,7 @@ test "a listed form can be compared with f, or take its place" {
 }
 
 test "a form that was shown is forgotten with its discriminant" {
-  tab = open_list()
+  tab = open_topic("All reduced forms")
   tab.click("Show (1, 1, 6)")
   expect tab.is_visible("Use as f")
   tab.click("−163")
@@ -85,7 +77,7 @@ test "a form that was shown is forgotten with its discriminant" {
 }
 
 test "every column of the table shows, on a phone and on a projector" {
-  tab = open("/?topic=census&d=-9999999")
+  tab = open_list(-9999999)
   for width in [360, 1024] {
     tab.resize(width, 768)
     (table, card) = (tab.bounding_box(css("table")), tab.bounding_box(css(".census .card")))
@@ -95,11 +87,11 @@ test "every column of the table shows, on a phone and on a projector" {
 
 test "the roots above the picture are counted" {
   // Those are the roots of (1, 1, 120), (2, ±1, 60) and (3, ±1, 40).
-  expect text_of(open("/?topic=census&d=-479"), "#higher") == "↑ 5 more"
+  expect text_of(open_list(-479), "#higher") == "↑ 5 more"
 }
 
 test "a new discriminant starts on the first page" {
-  tab = open("/?topic=census&d=-479")
+  tab = open_list(-479)
   tab.click("Next page")
   expect not tab.is_visible(css(".badge", text: "principal"))
   tab.click("−999479")
@@ -107,7 +99,7 @@ test "a new discriminant starts on the first page" {
 }
 
 test "Same as f brings back f's list, and only that list says what f reduces to" {
-  tab = open("/?topic=census&d=-479")
+  tab = open_list(-479)
   expect text_of(tab, ".facts dd") == "h(−479) = 25 C₂₅ 1 genus"
     and not tab.is_visible("class of f")
   tab.click("Same as f")
@@ -116,7 +108,7 @@ test "Same as f brings back f's list, and only that list says what f reduces to"
 }
 
 test "Show all brings in the roots that were above the picture" {
-  tab = open("/?topic=census&d=-479")
+  tab = open_list(-479)
   tab.click("Show all")
   wait(3s)
   expect tab.count(css("#higher")) == 0

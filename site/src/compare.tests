@@ -1,12 +1,12 @@
 import test_tabs { css, wait }
 
-import ./reading { enter, is_marked_at, open, text_of, tick_at }
+import ./driving { click_tile, enter, open, open_topic }
+import ./reading { is_marked_at, text_of, tick_at }
 
 with test_tabs
 
 test "equivalent forms get a matrix, and their roots meet" {
-  tab = open()
-  tab.click("Compare")
+  tab = open_topic("Compare")
   enter(tab, "f", 2, 5, 6)
   enter(tab, "g", 4, 3, 2)
   expect text_of(tab, "#verdict") == "Equivalent"
@@ -26,8 +26,7 @@ test "equivalent forms get a matrix, and their roots meet" {
 }
 
 test "mirror images are equivalent only on the boundary" {
-  tab = open()
-  tab.click("Compare")
+  tab = open_topic("Compare")
   tab.click("Mirror images")
   expect text_of(tab, "#verdict") == "Not equivalent" and tab.count(css("#matrix")) == 0
   expect text_of(tab, ".outcome span") == "(2, 1, 3) (2, −1, 3)"
@@ -37,8 +36,7 @@ test "mirror images are equivalent only on the boundary" {
 }
 
 test "another class is told apart from another discriminant" {
-  tab = open()
-  tab.click("Compare")
+  tab = open_topic("Compare")
   tab.click("Two classes of −20")
   expect text_of(tab, ".outcome > *") == "(1, 0, 5) D = −20 (2, 2, 3) D = −20"
   expect text_of(tab, "#reason").starts_with("The discriminants match")
@@ -48,8 +46,7 @@ test "another class is told apart from another discriminant" {
 }
 
 test "there is no verdict while either form is half typed" {
-  tab = open()
-  tab.click("Compare")
+  tab = open_topic("Compare")
   expect text_of(tab, "#verdict") == "Equivalent"
   tab.type(each("b of f", "b of g"), "-")
   expect tab.count(css("#verdict")) == 0 and tab.count(css(".chain")) == 1
@@ -57,9 +54,7 @@ test "there is no verdict while either form is half typed" {
 
 test "a click on a tile puts g there, in f's class" {
   tab = open("/?topic=compare")
-  tab.point_at(css("#plane"), tick_at(tab, "−1"), 100)
-  tab.pointer_down()
-  tab.pointer_up()
+  click_tile(tab, tick_at(tab, "−1"), 100)
   expect text_of(tab, ".chain li:first-child .triple") == "(24, −67, 47) (2, 5, 6)"
 }
 

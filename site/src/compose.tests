@@ -1,6 +1,7 @@
 import test_tabs { BrowserTab, css, wait }
 
-import ./reading { enter, fields_of, is_marked_at, open, text_of }
+import ./driving { click_tile, enter, open, open_list }
+import ./reading { fields_of, fields_of_both, is_marked_at, text_of, topic_of }
 
 with test_tabs
 
@@ -138,10 +139,9 @@ test "no tile is offered or picked, by the pointer or the keys" {
   tab = open("/?topic=compose")
   tab.point_at(css("#plane"), 300, 100)
   expect tab.count(css("#offer")) == 0
-  tab.pointer_down()
-  tab.pointer_up()
+  click_tile(tab, 300, 100)
   tab.press_in(css(".keys"), "enter")
-  expect fields_of(tab, "f") + fields_of(tab, "g") == ["24", "-67", "47", "9", "25", "18"]
+  expect fields_of_both(tab) == ["24", "-67", "47", "9", "25", "18"]
 }
 
 test "Inverse of f makes the product principal" {
@@ -178,8 +178,8 @@ test "Use product as f keeps multiplying by g, and Back undoes one click" {
 
   tab.back()
   wait(3s)
-  expect text_of(tab, "[role=tab][aria-selected=true], #composite") == "Compose (6, −4, 3)"
-  expect fields_of(tab, "f") + fields_of(tab, "g") == ["2", "0", "7", "3", "2", "5"]
+  expect topic_of(tab) == "Compose" and text_of(tab, "#composite") == "(6, −4, 3)"
+  expect fields_of_both(tab) == ["2", "0", "7", "3", "2", "5"]
   expect text_of(tab, "#progress").starts_with("Step 0") and tab.is_visible("Play")
 }
 
@@ -198,7 +198,7 @@ test "a listed form can be composed with f, and three Backs return to the list" 
 }
 
 test "only a primitive form is offered for composing" {
-  tab = open("/?topic=census&d=-36")
+  tab = open_list(-36)
   tab.click("Show (2, 2, 5)")
   expect tab.is_visible("Compose with f")
   tab.click("Show (3, 0, 3)")

@@ -2,7 +2,8 @@
 // refusal.
 import test_tabs { BrowserTab, css, role, wait }
 
-import ./reading { fields_of, open, text_of }
+import ./driving { click_header, open, open_list }
+import ./reading { fields_of, text_of }
 
 with test_tabs
 
@@ -12,8 +13,6 @@ const list_of_56 = """
   (2, 0, 7), order 2, genus 1
   (3, ±2, 5), order 4, genus 2
   """
-
-fn open_list(discriminant: Int) -> BrowserTab { open("/?topic=census&d={discriminant}") }
 
 fn notice(tab: BrowserTab) -> Text { text_of(tab, "#copy-notice[role=status]") }
 
@@ -40,7 +39,7 @@ test "a list of one form has the trivial group" {
 test "the table's sorting, page and picked row neither change the text nor are changed" {
   tab = open_list(-504)
   expect text_of(tab, "#count") == "12 reduced forms"
-  tab.click(css("th button", text: "c"))
+  click_header(tab, "c")
   tab.click("Next page")
   tab.click("Show (2, 0, 63)")
   wait(3s)

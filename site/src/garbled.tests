@@ -1,7 +1,8 @@
 // A link can be cut short or mangled on its way.
 import test_tabs { BrowserTab, css, wait }
 
-import ./reading { enter, fields_of, open, text_of }
+import ./driving { enter, open }
+import ./reading { fields_of, text_of }
 
 with test_tabs
 

@@ -1,7 +1,8 @@
 // A test tab can't turn the wheel with a key held, so test/wheel.py does that to the built page.
-import test_tabs { BrowserTab, css, wait }
+import test_tabs { BrowserTab, css }
 
-import ./reading { open, text_of, tick_at }
+import ./driving { click_tile, open_sized }
+import ./reading { text_of, tick_at }
 
 with test_tabs
 
@@ -9,12 +10,7 @@ fn plane() -> Text { css("#plane") }
 
 // The picture is scaled to fit, by a different amount on each of these screens. Fingers and ticks
 // are both placed in its own units, but the page's handlers get the screen's pixels.
-fn open_on_each_screen() -> BrowserTab {
-  tab = open("/?f=2_-2_3")
-  tab.resize(each(390, 1280), 800)
-  wait(2s)
-  tab
-}
+fn open_on_each_screen() -> BrowserTab { open_sized(each(390, 1280), 800, "f=2_-2_3") }
 
 fn pinch(tab: BrowserTab, middle: F64, from: F64, to: F64) {
   tab.finger_down(plane(), middle - from / 2.0, 100)
@@ -50,14 +46,12 @@ test "after a pinch is interrupted, one finger drags without zooming, and a tap 
   expect tick_at(tab, "0").is_near(zero + 25.0, 1.0)
   expect tick_at(tab, "1").is_near(one + 25.0, 1.0)
 
-  tab.finger_down(plane(), tick_at(tab, "−1"), 60)
-  tab.finger_up()
+  click_tile(tab, tick_at(tab, "−1"), 60, is_touch: true)
   expect text_of(tab, ".chain .triple") == "(2, 6, 7) (2, 2, 3)"
 }
 
 test "the wheel by itself, or a finger that goes up, scrolls the page and not the picture" {
-  tab = open()
-  tab.resize(1280, 600)
+  tab = open_sized(1280, 600, "")
   (top, zero, one) = (tab.bounding_box(plane()).y, tick_at(tab, "0"), tick_at(tab, "1"))
   if each(true, false) {
     tab.scroll_by(plane(), 0, 60)

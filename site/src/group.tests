@@ -1,13 +1,10 @@
 // The class group, orders and genera in All reduced forms.
 import test_tabs { BrowserTab, css }
 
-import ./reading { open, text_of }
+import ./driving { click_header, open_list }
+import ./reading { text_of }
 
 with test_tabs
-
-fn open_list(discriminant: Int) -> BrowserTab { open("/?topic=census&d={discriminant}") }
-
-fn click_header(tab: BrowserTab, column: Str) { tab.click(css("th button", text: column)) }
 
 // Returns each row's a, b, c, order and genus.
 fn rows(tab: BrowserTab) -> List<Text> {

@@ -2,7 +2,8 @@
 import random
 import test_tabs { BrowserTab, css, wait }
 
-import ./reading { enter, fields_of, open, text_of }
+import ./driving { click_tile, enter, open }
+import ./reading { fields_of, fields_of_both, text_of, topic_of }
 
 with test_tabs
 
@@ -36,7 +37,7 @@ test "one Back undoes Use as f, with its tab and the typed discriminant" {
   tab.click("Show (3, −1, 4)")
   tab.click("Use as f")
   tab.back()
-  expect text_of(tab, "[role=tab][aria-selected=true]") == "All reduced forms"
+  expect topic_of(tab) == "All reduced forms"
   expect fields_of(tab, "f") == ["24", "-67", "47"] and tab.value("Discriminant") == "-47"
   expect text_of(tab, "#class-number") == "h(−47) = 5"
 }
@@ -60,9 +61,9 @@ fn expect_no_step_left(tab: BrowserTab) {
 
 // Returns the open tab, and every field and sentence in all of them.
 fn standing(tab: BrowserTab) -> List<Text> {
-  topic = text_of(tab, "[role=tab][aria-selected=true]")
+  topic = topic_of(tab)
   tab.click("Compare")
-  forms = fields_of(tab, "f") + fields_of(tab, "g") + tab.texts(css(".alert"))
+  forms = fields_of_both(tab) + tab.texts(css(".alert"))
   tab.click("All reduced forms")
   list: List<Text> = [tab.value("Discriminant"), text_of(tab, ".alert, #class-number"), topic]
   tab.click(topic)
@@ -117,17 +118,8 @@ test "each of Compose's buttons is one step, unless it leaves the fields alone" 
 test "a pick of a tile is one step, by click, tap or Enter" {
   set_time_limit(120s)
   tab = open_after_another("topic={each("reduce", "compare")}&d=-47")
-  expect_one_step(tab, () => {
-    tab.point_at(css("#plane"), 300, 100)
-    tab.pointer_down()
-    tab.pointer_up()
-  })
-
-  expect_one_step(tab, () => {
-    tab.finger_down(css("#plane"), 300, 100)
-    tab.finger_up()
-  })
-
+  expect_one_step(tab, () => click_tile(tab, 300, 100))
+  expect_one_step(tab, () => click_tile(tab, 300, 100, is_touch: true))
   expect_one_step(tab, () => tab.press_in(css(".keys"), "enter"))
   expect_no_step_left(tab)
 }
@@ -203,7 +195,7 @@ fn type_steadily(tab: BrowserTab, numbers: [Text], between_keys: Duration) {
 }
 
 fn expect_typed_pair(tab: BrowserTab) {
-  expect fields_of(tab, "f") + fields_of(tab, "g") == typed_pair
+  expect fields_of_both(tab) == typed_pair
   expect text_of(tab, "#verdict") == "Equivalent"
 }
 
@@ -234,7 +226,7 @@ test "Back straight after typing, and then Forward, keeps every key" {
   type_steadily(tab, typed_pair, 250ms)
   wait(300ms)
   tab.back()
-  expect fields_of(tab, "f") + fields_of(tab, "g") == ["24", "-67", "47", "9", "25", "18"]
+  expect fields_of_both(tab) == ["24", "-67", "47", "9", "25", "18"]
   tab.forward()
   expect_typed_pair(tab)
   tab.reload()
@@ -243,7 +235,7 @@ test "Back straight after typing, and then Forward, keeps every key" {
 
 // Returns the tab that's open, and all of its fields.
 fn seen(tab: BrowserTab) -> List<Text> {
-  topic = text_of(tab, "[role=tab][aria-selected=true]")
+  topic = topic_of(tab)
   more: List<Text> = match topic {
     "Reduce" => []
     "All reduced forms" => [tab.value("Discriminant")]

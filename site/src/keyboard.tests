@@ -1,6 +1,7 @@
 import test_tabs { BrowserTab, css, wait }
 
-import ./reading { open, text_of, tick_at, translation }
+import ./driving { click_tile, open }
+import ./reading { text_of, tick_at, translation }
 
 with test_tabs
 
@@ -71,9 +72,7 @@ test "the keys offer and pick what the pointer would, at every height" {
 
 test "after a click on the picture, the arrows still step" {
   tab = open()
-  tab.point_at(css("#plane"), tick_at(tab, "−1"), 100)
-  tab.pointer_down()
-  tab.pointer_up()
+  click_tile(tab, tick_at(tab, "−1"), 100)
   tab.press("right")
   wait(3s)
   expect text_of(tab, "#progress") == "Step 1 of 1" and tab.count(css(".sight")) == 0

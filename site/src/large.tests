@@ -2,7 +2,8 @@
 // source, and the rules' tests run as native code, so neither would see a digit that it loses.
 import test_tabs { css }
 
-import ./reading { enter, open, text_of }
+import ./driving { enter, open }
+import ./reading { text_of }
 import ./rules/equivalence { compare }
 import ./rules/form { Form, max_coefficient }
 import ./rules/reduction { reduce }

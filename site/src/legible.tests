@@ -1,16 +1,10 @@
 // A figure that's partly hidden can be read as another.
 import test_tabs { BrowserTab, css, wait }
 
-import ./reading { open, tick_at }
+import ./driving { open_sized }
+import ./reading { tick_at }
 
 with test_tabs
-
-fn open_at(width: Int, query: Str) -> BrowserTab {
-  tab = open("/?{query}")
-  tab.resize(width, 900)
-  wait(1s)
-  tab
-}
 
 fn is_in_picture(tab: BrowserTab, selector: Str) -> Bool {
   picture = tab.bounding_box(css("#plane"))
@@ -28,20 +22,20 @@ fn is_clear_of_buttons(tab: BrowserTab, selector: Str) -> Bool {
 }
 
 test "g's caption isn't cut off when its root is on the axis" {
-  expect is_in_picture(open_at(1280, "topic=compare&g=164376_-144259_31651"), ".caption")
+  expect is_in_picture(open_sized(1280, 900, "topic=compare&g=164376_-144259_31651"), ".caption")
 }
 
 test "on a phone, the buttons don't cover the caption of a high root" {
-  expect is_clear_of_buttons(open_at(360, "f=1_0_1000"), ".caption")
+  expect is_clear_of_buttons(open_sized(360, 900, "f=1_0_1000"), ".caption")
 }
 
 test "five digits fit their field on a small phone" {
-  expect not open_at(320, "f=88888_1_1").overflows_horizontally(css("input"))
+  expect not open_sized(320, 900, "f=88888_1_1").overflows_horizontally(css("input"))
 }
 
 test "every field shows all of a coefficient of any length" {
   set_time_limit(120s)
-  tab = open_at(each(320, 360, 1280), "")
+  tab = open_sized(each(320, 360, 1280), 900, "")
   for length in 1..=10 {
     tab.type("a of f", "8".repeat(length))
     expect not tab.overflows_horizontally(css("input"))
@@ -50,7 +44,7 @@ test "every field shows all of a coefficient of any length" {
 
 test "all four tabs show in full, side by side" {
   set_time_limit(120s)
-  tab = open_at(1280, "topic=compose")
+  tab = open_sized(1280, 900, "topic=compose")
   for width in [320, 360, 390, 441, 700, 768, 850] {
     tab.resize(width, 900)
     expect not tab.overflows_horizontally(css("html, [role=tablist], [role=tab]"))
@@ -62,7 +56,7 @@ test "all four tabs show in full, side by side" {
 }
 
 test "the longest composition fits a small phone" {
-  tab = open_at(320, "topic=compose&f=287399746_191122611_31774430&g=1776_1771_1810")
+  tab = open_sized(320, 900, "topic=compose&f=287399746_191122611_31774430&g=1776_1771_1810")
   expect not tab.overflows_horizontally(css("html, .card, .remark, dd"))
 }
 
@@ -73,7 +67,7 @@ fn expect_legible(tab: BrowserTab, selector: Str) {
 
 test "at every step, the captions show in full" {
   set_time_limit(120s)
-  tab = open_at(each(320, 700, 1280), "")
+  tab = open_sized(each(320, 700, 1280), 900, "")
   for forms in [
     "f=1000000000_-1999999999_1000000000&g=1_63245_1000000000",
     "f=1_-20_122&g=1000_-21_1",
@@ -91,7 +85,7 @@ test "at every step, the captions show in full" {
 
 test "the longest offer, and the caption of a listed form, show in full" {
   set_time_limit(120s)
-  tab = open_at(each(320, 700, 1000), "f=999999999_7_1000000000")
+  tab = open_sized(each(320, 700, 1000), 900, "f=999999999_7_1000000000")
   tab.point_at(css("#plane"), tick_at(tab, "0"), 100)
   expect_legible(tab, "#offer")
   tab.visit("/?topic=census&d=-10000000")
@@ -122,11 +116,13 @@ fn expect_letter_shows(tab: BrowserTab, name: Str) {
 }
 
 test "g's caption stays off the axis labels when its root is on the axis" {
-  expect_captions_apart(open_at(each(1280, 390), "topic=compare&g=433494437_535828592_165580141"))
+  expect_captions_apart(
+    open_sized(each(1280, 390), 900, "topic=compare&g=433494437_535828592_165580141")
+  )
 }
 
 fn play_opening_pair() -> BrowserTab {
-  tab = open_at(each(1280, 390), "topic=compare")
+  tab = open_sized(each(1280, 390), 900, "topic=compare")
   tab.click("Play")
   wait(7s)
   expect tab.texts(css(".caption")) == ["(2, 1, 3)", "(2, 1, 3)"]
@@ -160,7 +156,7 @@ test "all through every hop, nothing covers a caption, a label or a letter" {
     "f=1_0_1000&g=1_2_950",
   )
 
-  tab = open_at(each(390, 1280), "topic=compare&{forms}")
+  tab = open_sized(each(390, 1280), 900, "topic=compare&{forms}")
   expect_uncrowded(tab, ["f", "g"])
   tab.click("Play")
   while tab.is_visible("Pause") {
@@ -171,7 +167,7 @@ test "all through every hop, nothing covers a caption, a label or a letter" {
 
 test "a listed form's marker and caption keep clear of f's" {
   set_time_limit(120s)
-  tab = open_at(each(390, 1280), "topic=census&f=10_9_14")
+  tab = open_sized(each(390, 1280), 900, "topic=census&f=10_9_14")
   for form in ["(1, 1, 120)", "(2, −1, 60)", "(5, 1, 24)"] {
     tab.click("Show {form}")
     wait(2s)
@@ -187,7 +183,7 @@ fn expect_three_letters(tab: BrowserTab) {
 
 test "in Compose, all three letters can be read where roots are shared" {
   set_time_limit(120s)
-  tab = open_at(each(390, 1280), "")
+  tab = open_sized(each(390, 1280), 900, "")
   for forms in ["f=2_-2_3&g=3_2_2", "f=1_0_2500000&g=1_0_2500000", "f=2_1_3&g=1_1_6"] {
     tab.visit("/?topic=compose&{forms}")
     expect_three_letters(tab)
@@ -197,7 +193,7 @@ test "in Compose, all three letters can be read where roots are shared" {
 test "in Compose, they can be read all through every hop, even in a close-up" {
   set_time_limit(3m)
   forms = each("f=3_2_5&g=2_0_7", "f=1783_1753_1794&g=1776_1771_1810")
-  tab = open_at(each(390, 1280), "topic=compose&{forms}")
+  tab = open_sized(each(390, 1280), 900, "topic=compose&{forms}")
   tab.click("Play")
   while tab.is_visible("Pause") {
     expect_three_letters(tab)

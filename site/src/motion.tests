@@ -1,6 +1,7 @@
 import test_tabs { BrowserTab, becomes_true, css, open_blank_tab, wait }
 
-import ./reading { is_marked_at, open, text_of }
+import ./driving { open }
+import ./reading { is_marked_at, text_of }
 
 with test_tabs
 

@@ -1,6 +1,7 @@
 import test_tabs { BrowserTab, css }
 
-import ./reading { open, text_of, tick_at }
+import ./driving { click_tile, open }
+import ./reading { text_of, tick_at }
 
 with test_tabs
 
@@ -8,9 +9,7 @@ const refusal = "This tile's form is too large."
 
 test "a click on a tile whose form is past the limit says so" {
   tab = open("/?f=999999999_7_1000000000")
-  tab.point_at(css("#plane"), tick_at(tab, "−1"), 100)
-  tab.pointer_down()
-  tab.pointer_up()
+  click_tile(tab, tick_at(tab, "−1"), 100)
   expect text_of(tab, "#offer") == refusal and tab.value("b of f") == "7"
 }
 
@@ -25,15 +24,7 @@ test "a click or a tap on another tile either picks its form or says why not" {
   var refused = 0
   for (x, y) in [(300, 100), (600, 100), (450, 300), (100, 330), (700, 400), (250, 415)] {
     tab = open("/?topic={topic}&f=200000000_1_300000000&g=200000000_1_300000000")
-    if is_touch {
-      tab.finger_down(css("#plane"), F64(x), F64(y))
-      tab.finger_up()
-    } else {
-      tab.point_at(css("#plane"), F64(x), F64(y))
-      tab.pointer_down()
-      tab.pointer_up()
-    }
-
+    click_tile(tab, F64(x), F64(y), is_touch: is_touch)
     is_refused = text_of(tab, "#offer") == refusal
     expect is_refused == (picked(tab) == "(200000000, 1, 300000000)")
     if is_refused { refused += 1 }
@@ -46,8 +37,7 @@ test "a click or a tap on another tile either picks its form or says why not" {
 
 test "the mark of a tap that was refused goes with its class" {
   tab = open("/?f=999999999_7_1000000000")
-  tab.finger_down(css("#plane"), 300, 100)
-  tab.finger_up()
+  click_tile(tab, 300, 100, is_touch: true)
   expect text_of(tab, "#offer") == refusal
   tab.tap("Five hops")
   expect tab.count(css("#offer")) == 0

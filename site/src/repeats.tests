@@ -1,11 +1,10 @@
 // A click can put something else under the pointer, where the next click would land on it.
 import test_tabs { BoundingBox, BrowserTab, css, wait }
 
-import ./reading { Spot, aim_at, fields_of, open, open_sized, press_at, text_of, tick_at }
+import ./driving { Spot, aim_at, open, open_list, open_sized, press_at }
+import ./reading { fields_of, fields_of_both, text_of, tick_at, topic_of }
 
 with test_tabs
-
-fn topic(tab: BrowserTab) -> Text { text_of(tab, "[role=tab][aria-selected=true]") }
 
 fn double_click_in_list(button: Str) -> (BrowserTab, Spot) {
   tab = open("/?topic=census")
@@ -20,18 +19,18 @@ fn double_click_in_list(button: Str) -> (BrowserTab, Spot) {
 test "a double-click on Compare with f compares the chosen form, in one step" {
   set_time_limit(120s)
   (tab, _) = double_click_in_list("Compare with f")
-  expect fields_of(tab, "f") + fields_of(tab, "g") == ["24", "-67", "47", "2", "-1", "3"]
+  expect fields_of_both(tab) == ["24", "-67", "47", "2", "-1", "3"]
   expect text_of(tab, "#verdict") == "Not equivalent"
   tab.back()
-  expect topic(tab) == "All reduced forms"
+  expect topic_of(tab) == "All reduced forms"
 }
 
 test "a double-click on Use as f reduces the chosen form, in one step" {
   set_time_limit(120s)
   (tab, _) = double_click_in_list("Use as f")
-  expect topic(tab) == "Reduce" and fields_of(tab, "f") == ["2", "-1", "3"]
+  expect topic_of(tab) == "Reduce" and fields_of(tab, "f") == ["2", "-1", "3"]
   tab.back()
-  expect topic(tab) == "All reduced forms"
+  expect topic_of(tab) == "All reduced forms"
 }
 
 test "a double-click on Compose with f composes the chosen form, in one step" {
@@ -39,7 +38,7 @@ test "a double-click on Compose with f composes the chosen form, in one step" {
   (tab, _) = double_click_in_list("Compose with f")
   expect fields_of(tab, "g") == ["2", "-1", "3"] and text_of(tab, "#product") == "Product (1, 1, 6)"
   tab.back()
-  expect topic(tab) == "All reduced forms"
+  expect topic_of(tab) == "All reduced forms"
 }
 
 test "two seconds after a double-click, a click on the tile that's there places g" {
@@ -120,7 +119,7 @@ test "once an example has moved away, clicks where it was replace nothing, howev
 }
 
 test "a click too many on Next page doesn't use the form whose buttons have come up" {
-  tab = open("/?topic=census&d=-311")
+  tab = open_list(-311)
   tab.click("Show (1, 1, 78)")
   middle = aim_at(tab, "Next page")
   spot = Spot { x: middle.x - 8.0, y: middle.y + 10.0 }
@@ -128,7 +127,7 @@ test "a click too many on Next page doesn't use the form whose buttons have come
   expect is_at(tab, "Compose with f", spot)
   wait(700ms)
   press_at(tab, spot)
-  expect topic(tab) == "All reduced forms"
+  expect topic_of(tab) == "All reduced forms"
 }
 
 test "a pick moves the camera, and more clicks there don't pick the tiles that it brings" {

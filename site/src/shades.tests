@@ -1,16 +1,14 @@
 import test_tabs { BrowserTab, css }
 
-import ./reading { open, tick_at, translation }
+import ./driving { open }
+import ./reading { scale_of }
 
 const style: [u8] = embed "views/tiles.css"
 
 // Returns the shade of each drawn tile that has all these corners.
 fn shades_at(tab: BrowserTab, corners: [(F64, F64)]) -> List<Int> {
-  (zero, axis) = (tick_at(tab, "0"), translation(tab, ".axis").1)
-  unit = tick_at(tab, "1") - zero
-  places =
-    corners.map(((x, y)) => "{(zero + x * unit).to_fixed(1)} {(axis - y * unit).to_fixed(1)}")
-
+  scale = scale_of(tab)
+  places = corners.map(((x, y)) => scale.place(x, y))
   var shades = List<Int>()
   for shade in 0..6 {
     path = tab.attribute(css(".coset-{shade}"), "d") else panic("the shade isn't drawn")

@@ -1,7 +1,8 @@
 // Compose's two buttons are for clicking again and again, so they have to stay where they are.
 import test_tabs { BoundingBox, BrowserTab, css, wait }
 
-import ./reading { aim_at, fields_of, open_sized, press_at }
+import ./driving { aim_at, open_sized, press_at }
+import ./reading { fields_of }
 
 with test_tabs
 

@@ -1,6 +1,7 @@
 import test_tabs { BrowserTab, css, wait }
 
-import ./reading { open, text_of }
+import ./driving { click_header, open, open_list }
+import ./reading { text_of }
 
 with test_tabs
 
@@ -14,10 +15,6 @@ const forms: List<Row> = [
   (7, 5, 18), (8, -1, 15), (8, 1, 15), (9, -5, 14), (9, 5, 14), (10, -9, 14), (10, -1, 12),
   (10, 1, 12), (10, 9, 14), (11, -7, 12), (11, 7, 12),
 ].map(((a, b, c)) => Row { a, b, c })
-
-fn open_list(discriminant: Int) -> BrowserTab { open("/?topic=census&d={discriminant}") }
-
-fn click_header(tab: BrowserTab, column: Str) { tab.click(css("th button", text: column)) }
 
 fn rows(tab: BrowserTab) -> List<Row> {
   cells = tab.texts(css(".coefficient"))

@@ -23,8 +23,8 @@ test "a form on the boundary takes no ±, whether b = a or a = c" {
   ]
 }
 
-// Goes by the ticket's words, and looks in the list for each mirror image. Each form of a pair
-// writes the entry for itself, so there'd be a line too many if their orders or genera differed.
+// Writes ± just when a form's mirror image is found in the list too. Each form of a pair writes the
+// entry for itself, so there'd be a line too many if their orders or genera differed.
 fn slow_entries(discriminant: Listable) -> List<Text> {
   forms = reduced_forms(discriminant)
   (listed, group) = (Set.of(forms), class_group(forms))
