@@ -42,8 +42,8 @@ class Tab:
             message += byte
         return json.loads(message)
 
-    def evaluate(self, script):
-        options = {"awaitPromise": True, "returnByValue": True}
+    def evaluate(self, script, **options):
+        options.update(awaitPromise=True, returnByValue=True)
         reply = self.call("Runtime.evaluate", expression=script, **options)
         assert "exceptionDetails" not in reply, reply
         return reply["result"].get("value")
@@ -60,9 +60,45 @@ class Tab:
                 return
             time.sleep(0.02)
 
+    def visit(self, query):
+        self.load("Page.navigate", url=f"{self.home}?{query}")
+
+    def next_frame(self):
+        """Waits until the page has been painted."""
+        self.evaluate("new Promise(resolve => requestAnimationFrame(() => setTimeout(resolve)))")
+
+    def click(self, label, waits=True):
+        """Clicks a button, with a person's rights to the clipboard. A burst doesn't wait."""
+        script = f"""[...document.querySelectorAll("button")]
+          .find(button => button.textContent.trim() == "{label}").click()"""
+        self.evaluate(script, userGesture=True)
+        if waits:
+            self.next_frame()
+
+    def type(self, label, text, waits=True):
+        """Replaces what's in a field."""
+        self.evaluate(f"""document.querySelector("[aria-label='{label}']").select()""")
+        self.call("Input.insertText", text=str(text))
+        if waits:
+            self.next_frame()
+
+    def fields(self):
+        """Returns what's in all the fields, with spaces between them."""
+        script = """[...document.querySelectorAll("input")].map(field => field.value)"""
+        return " ".join(self.evaluate(script))
+
+    def go(self, way):
+        """Goes "back" or "forward" to another step of the same document."""
+        self.evaluate(f"""new Promise(resolve => {{
+          const drawn = () => requestAnimationFrame(() => resolve())
+          addEventListener("popstate", drawn, {{ once: true }})
+          history.{way}()
+        }})""")
+
 
 @contextlib.contextmanager
 def open_site():
+    """Gives a Tab in which the page has been drawn."""
     signal.signal(signal.SIGALRM, lambda *_: sys.exit("the page didn't answer in time"))
     signal.alarm(TIME_LIMIT_SECONDS)
     chromium = shutil.which("chromium") or shutil.which("google-chrome")

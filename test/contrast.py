@@ -66,7 +66,7 @@ def open_topic(query, scheme, forced_colors):
     media["prefers-reduced-motion"] = "reduce"
     features = [{"name": name, "value": value} for name, value in media.items()]
     tab.call("Emulation.setEmulatedMedia", features=features)
-    tab.load("Page.navigate", url=f"{tab.home}?{query}")
+    tab.visit(query)
 
 
 def click_next():

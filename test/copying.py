@@ -11,12 +11,6 @@ REFUSAL = "The browser didn't allow copying."
 
 CLIPBOARD_PERMISSIONS = ["clipboardReadWrite", "clipboardSanitizedWrite"]
 
-WAIT_FOR_PAGE = """(async () => {
-  do { await new Promise(requestAnimationFrame) } while (!document.querySelector("input"))
-})()"""
-
-NEXT_FRAME = "new Promise(resolve => requestAnimationFrame(() => setTimeout(resolve)))"
-
 NOTICE = """document.querySelector("#copy-notice")"""
 
 # Makes the browser's answer wait, as it does while it asks for permission.
@@ -24,43 +18,29 @@ HOLD_ANSWERS = """void (navigator.clipboard.writeText =
   () => new Promise(resolve => { window.allowCopy = resolve }))"""
 
 
-def click(label):
-    script = f"""[...document.querySelectorAll("button")]
-      .find(button => button.textContent == "{label}").click()"""
-    tab.call("Runtime.evaluate", expression=script, userGesture=True)
-    tab.evaluate(NEXT_FRAME)
-
-
-def enter(discriminant):
-    tab.evaluate("""document.querySelector("[aria-label=Discriminant]").select()""")
-    tab.call("Input.insertText", text=str(discriminant))
-    tab.evaluate(NEXT_FRAME)
-
-
 def notice():
     return tab.evaluate(f"{NOTICE}.textContent")
 
 
 def copy_list():
-    click("Copy list")
+    tab.click("Copy list")
     while not notice():
-        tab.evaluate(NEXT_FRAME)
+        tab.next_frame()
     return notice()
 
 
 def allow_late():
     tab.evaluate("allowCopy()")
-    tab.evaluate(NEXT_FRAME)
+    tab.next_frame()
 
 
 with open_site() as tab:
-    tab.evaluate(WAIT_FOR_PAGE)
     tab.call("Emulation.setFocusEmulationEnabled", enabled=True)
-    click("All reduced forms")
+    tab.click("All reduced forms")
 
     # No list has more than these 6,372 forms, of which two are their own mirror images.
     tab.call("Browser.grantPermissions", permissions=CLIPBOARD_PERMISSIONS)
-    enter(-9721799)
+    tab.type("Discriminant", -9721799)
     seconds = []
     for _ in range(3):
         start = time.monotonic()
@@ -73,29 +53,29 @@ with open_site() as tab:
 
     # Granting nothing denies everything.
     tab.call("Browser.grantPermissions", permissions=[])
-    enter(-56)
+    tab.type("Discriminant", -56)
     assert copy_list() == REFUSAL, notice()
     assert "Copied" not in tab.evaluate("document.body.innerText")
     phone = {"width": 320, "height": 800, "deviceScaleFactor": 1, "mobile": False}
     tab.call("Emulation.setDeviceMetricsOverride", **phone)
-    tab.evaluate(NEXT_FRAME)
+    tab.next_frame()
     assert tab.evaluate(f"""{NOTICE}.getBoundingClientRect().right
       < {NOTICE}.closest(".card").getBoundingClientRect().right"""), "the refusal sticks out"
-    click("Reduce")
+    tab.click("Reduce")
     assert REFUSAL not in tab.evaluate("document.body.innerText")
-    click("All reduced forms")
+    tab.click("All reduced forms")
     assert notice() == "", notice()
 
     # Each copy empties the notice first, so that a screen reader hears the next.
     tab.evaluate(HOLD_ANSWERS)
     for _ in range(2):
-        click("Copy list")
+        tab.click("Copy list")
         assert notice() == "", notice()
         allow_late()
         assert notice() == "Copied", notice()
 
-    click("Copy list")
-    enter(-84)
+    tab.click("Copy list")
+    tab.type("Discriminant", -84)
     allow_late()
     assert notice() == "", "an answer about the last list was shown beside this one"
 

@@ -6,36 +6,17 @@ Stet's test tabs don't show that, so this drives Chromium through its debugging 
 """
 from chromium import open_site
 
-WAIT_FOR_PAGE = """(async () => {
-  do { await new Promise(requestAnimationFrame) } while (!document.querySelector("input"))
-})()"""
-
-READ_FIELDS = """[...document.querySelectorAll("input")].map(field => field.value).join(" ")"""
-
-GO_BACK = """new Promise(resolve => {
-  addEventListener("popstate", () => requestAnimationFrame(() => resolve()), { once: true })
-  history.back()
-})"""
-
-
-def click(tab, label):
-    tab.evaluate(f"""[...document.querySelectorAll("button")]
-      .find(button => button.textContent == "{label}").click()""")
-
-
 with open_site() as tab:
-    tab.evaluate(WAIT_FOR_PAGE)
     for number in range(100, 200):
-        tab.evaluate("""document.querySelector("input").select()""")
-        tab.call("Input.insertText", text=str(number))
+        tab.type("a of f", number, waits=False)
 
     start = tab.evaluate("history.length")
     for clicks, label in enumerate(["On the wall", "On the arc"] * 8, start=1):
-        click(tab, label)
+        tab.click(label, waits=False)
         steps = tab.evaluate("history.length") - start
         assert steps == clicks, f"{clicks} clicks made {steps} steps"
 
     for expected in ["2 -2 3", "2 -1 2"] * 7 + ["2 -2 3", "199 -67 47"]:
-        tab.evaluate(GO_BACK)
-        fields = tab.evaluate(READ_FIELDS)
+        tab.go("back")
+        fields = tab.fields()
         assert fields == expected, f"Back gave {fields}, and not {expected}"

@@ -8,38 +8,28 @@ import time
 
 from chromium import open_site
 
-READ_FIELDS = """[...document.querySelectorAll("input")].map(field => field.value).join(" ")"""
-
 
 def type_a_burst():
     for number in range(300):
-        tab.evaluate("""document.querySelector("input").select()""")
-        tab.call("Input.insertText", text=str(number))
+        tab.type("a of f", number, waits=False)
 
 
 def click_a_burst():
     for _ in range(70):
-        tab.evaluate("""document.querySelector(".examples button:last-child").click()""")
+        tab.click("Scramble f", waits=False)
 
 
 def reload():
     tab.load("Page.reload")
 
 
-def go(way):
-    tab.evaluate(f"""new Promise(resolve => {{
-      addEventListener("popstate", () => requestAnimationFrame(() => resolve()), {{ once: true }})
-      history.{way}()
-    }})""")
-
-
 def back_and_forward():
-    go("back")
-    go("forward")
+    tab.go("back")
+    tab.go("forward")
 
 
 def leave_and_return():
-    tab.load("Page.navigate", url=f"{tab.home}?f=1_0_163")
+    tab.visit("f=1_0_163")
     history = tab.call("Page.getNavigationHistory")
     tab.load("Page.navigateToHistoryEntry", entryId=history["entries"][-2]["id"])
 
@@ -47,25 +37,25 @@ def leave_and_return():
 with open_site() as tab:
     for burst in [type_a_burst, click_a_burst]:
         for interruption in [reload, back_and_forward, leave_and_return]:
-            tab.load("Page.navigate", url=f"{tab.home}?f=2_1_3")
-            tab.evaluate("""document.querySelector(".examples button").click()""")
+            tab.visit("f=2_1_3")
+            tab.click("Five hops", waits=False)
             burst()
-            seen = tab.evaluate(READ_FIELDS)
+            seen = tab.fields()
             interruption()
-            fields = tab.evaluate(READ_FIELDS)
+            fields = tab.fields()
             assert fields == seen, f"{burst.__name__}, {interruption.__name__}: {fields} for {seen}"
 
     # When the router catches up, the step before mustn't be left with the fields of the last one.
     click_a_burst()
-    seen = tab.evaluate(READ_FIELDS)
+    seen = tab.fields()
     while seen.replace(" ", "_") not in tab.evaluate("location.search"):
         time.sleep(0.1)
     addresses = tab.evaluate("navigation.entries().map(entry => entry.url)")
-    go("back")
-    fields = tab.evaluate(READ_FIELDS)
+    tab.go("back")
+    fields = tab.fields()
     assert f"f={fields.replace(' ', '_')}&" in addresses[-2], f"{fields} at {addresses[-2]}"
 
     # A link that takes the place of this step is opened as it was given.
     type_a_burst()
     tab.load("Runtime.evaluate", expression="location.replace('?f=1_0_163')")
-    assert tab.evaluate(READ_FIELDS) == "1 0 163", tab.evaluate(READ_FIELDS)
+    assert tab.fields() == "1 0 163", tab.fields()

@@ -2,12 +2,6 @@
 """In the built page, the longest lists appear within a second, with their groups and genera."""
 from chromium import open_site
 
-OPEN_LIST = """(async () => {
-  do { await new Promise(requestAnimationFrame) } while (!document.querySelector("input"))
-  document.querySelector("[role=tab]:last-of-type").click()
-  await new Promise(requestAnimationFrame)
-})()"""
-
 # Gives the milliseconds until the new list has been painted, and the group that it names.
 ENTER = """async discriminant => {
   const [field, start] = [document.querySelector("[aria-label=Discriminant]"), performance.now()]
@@ -21,7 +15,7 @@ ENTER = """async discriminant => {
 GROUPS = {-9721799: "C₆₃₇₂", -9983951: "C₂ × C₃₁₈₄", -10000000: "C₂ × C₅₀₀"}
 
 with open_site() as tab:
-    tab.evaluate(OPEN_LIST)
+    tab.click("All reduced forms")
     times = {discriminant: [] for discriminant in GROUPS}
 
     # Other scripts run beside this one, so each list gets three tries.
