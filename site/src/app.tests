@@ -1,7 +1,7 @@
 import test_tabs { css, wait }
 
-import ./driving { enter, open }
-import ./reading { is_marked_at, text_of }
+import ./page_tests/helpers/driving { enter, open }
+import ./page_tests/helpers/reading { is_marked_at, text_of }
 
 with test_tabs
 

@@ -1,7 +1,7 @@
 import test_tabs { BrowserTab, css, wait }
 
-import ./driving { click_tile, open }
-import ./reading { text_of, tick_at, translation }
+import ./helpers/driving { click_tile, open }
+import ./helpers/reading { text_of, tick_at, translation }
 
 with test_tabs
 

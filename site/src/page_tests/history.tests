@@ -2,8 +2,8 @@
 import random
 import test_tabs { BrowserTab, css, wait }
 
-import ./driving { click_tile, enter, open }
-import ./reading { fields_of, fields_of_both, text_of, topic_of }
+import ./helpers/driving { click_tile, enter, open }
+import ./helpers/reading { fields_of, fields_of_both, text_of, topic_of }
 
 with test_tabs
 

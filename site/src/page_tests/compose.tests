@@ -1,7 +1,7 @@
 import test_tabs { BrowserTab, css, wait }
 
-import ./driving { click_tile, enter, open, open_list }
-import ./reading { fields_of, fields_of_both, is_marked_at, text_of, topic_of }
+import ./helpers/driving { click_tile, enter, open, open_list }
+import ./helpers/reading { fields_of, fields_of_both, is_marked_at, text_of, topic_of }
 
 with test_tabs
 

@@ -1,8 +1,8 @@
 // A click can put something else under the pointer, where the next click would land on it.
 import test_tabs { BoundingBox, BrowserTab, css, wait }
 
-import ./driving { Spot, aim_at, open, open_list, open_sized, press_at }
-import ./reading { fields_of, fields_of_both, text_of, tick_at, topic_of }
+import ./helpers/driving { Spot, aim_at, open, open_list, open_sized, press_at }
+import ./helpers/reading { fields_of, fields_of_both, text_of, tick_at, topic_of }
 
 with test_tabs
 

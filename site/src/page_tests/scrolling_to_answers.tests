@@ -1,8 +1,8 @@
 // A button in the list opens another tab, whose answer may be far from where the button was.
 import test_tabs { BrowserTab, css, wait }
 
-import ./driving { aim_at, open_sized, press_at }
-import ./reading { fields_of, fields_of_both, scrolled, text_of }
+import ./helpers/driving { aim_at, open_sized, press_at }
+import ./helpers/reading { fields_of, fields_of_both, scrolled, text_of }
 
 with test_tabs
 

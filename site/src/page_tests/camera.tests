@@ -1,7 +1,7 @@
 import test_tabs { BrowserTab, css, wait }
 
-import ./driving { click_tile, enter, open }
-import ./reading { is_marked_at, scale_of, text_of, tick_at, translation }
+import ./helpers/driving { click_tile, enter, open }
+import ./helpers/reading { is_marked_at, scale_of, text_of, tick_at, translation }
 
 with test_tabs
 

@@ -1,7 +1,7 @@
 import test_tabs { BrowserTab, css, wait }
 
-import ./driving { click_header, open, open_list }
-import ./reading { text_of }
+import ./helpers/driving { click_header, open, open_list }
+import ./helpers/reading { text_of }
 
 with test_tabs
 

@@ -1,8 +1,8 @@
 // Compose's two buttons are for clicking again and again, so they have to stay where they are.
 import test_tabs { BoundingBox, BrowserTab, css, wait }
 
-import ./driving { aim_at, open_sized, press_at }
-import ./reading { fields_of }
+import ./helpers/driving { aim_at, open_sized, press_at }
+import ./helpers/reading { fields_of }
 
 with test_tabs
 

@@ -2,8 +2,8 @@
 // refusal.
 import test_tabs { BrowserTab, css, role, wait }
 
-import ./driving { click_header, open, open_list }
-import ./reading { fields_of, text_of }
+import ./helpers/driving { click_header, open, open_list }
+import ./helpers/reading { fields_of, text_of }
 
 with test_tabs
 

@@ -1,7 +1,7 @@
 import test_tabs { css, wait }
 
-import ./driving { enter, open_list, open_topic }
-import ./reading { scale_of, text_of }
+import ./helpers/driving { enter, open_list, open_topic }
+import ./helpers/reading { scale_of, text_of }
 
 with test_tabs
 

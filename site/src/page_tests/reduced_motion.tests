@@ -1,7 +1,7 @@
 import test_tabs { BrowserTab, becomes_true, css, open_blank_tab, wait }
 
-import ./driving { open }
-import ./reading { is_marked_at, text_of }
+import ./helpers/driving { open }
+import ./helpers/reading { is_marked_at, text_of }
 
 with test_tabs
 

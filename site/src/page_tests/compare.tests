@@ -1,7 +1,7 @@
 import test_tabs { css, wait }
 
-import ./driving { click_tile, enter, open, open_topic }
-import ./reading { is_marked_at, text_of, tick_at }
+import ./helpers/driving { click_tile, enter, open, open_topic }
+import ./helpers/reading { is_marked_at, text_of, tick_at }
 
 with test_tabs
 

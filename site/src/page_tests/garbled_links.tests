@@ -1,8 +1,8 @@
 // A link can be cut short or mangled on its way.
 import test_tabs { BrowserTab, css, wait }
 
-import ./driving { enter, open }
-import ./reading { fields_of, text_of }
+import ./helpers/driving { enter, open }
+import ./helpers/reading { fields_of, text_of }
 
 with test_tabs
 

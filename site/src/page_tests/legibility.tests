@@ -1,8 +1,8 @@
 // A figure that's partly hidden can be read as another.
 import test_tabs { BrowserTab, css, wait }
 
-import ./driving { open_sized }
-import ./reading { tick_at }
+import ./helpers/driving { open_sized }
+import ./helpers/reading { tick_at }
 
 with test_tabs
 

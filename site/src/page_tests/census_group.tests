@@ -1,8 +1,8 @@
 // The class group, orders and genera in All reduced forms.
 import test_tabs { BrowserTab, css }
 
-import ./driving { click_header, open_list }
-import ./reading { text_of }
+import ./helpers/driving { click_header, open_list }
+import ./helpers/reading { text_of }
 
 with test_tabs
 

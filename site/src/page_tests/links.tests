@@ -1,7 +1,7 @@
 import test_tabs { css, wait }
 
-import ./driving { enter, open, open_topic }
-import ./reading { text_of }
+import ./helpers/driving { enter, open, open_topic }
+import ./helpers/reading { text_of }
 
 with test_tabs
 

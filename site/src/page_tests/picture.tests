@@ -1,9 +1,9 @@
 import test_tabs { BrowserTab, css }
 
-import ./driving { open }
-import ./reading { scale_of }
+import ./helpers/driving { open }
+import ./helpers/reading { scale_of }
 
-const style: [u8] = embed "views/tiles.css"
+const style: [u8] = embed "../views/tiles.css"
 
 // Returns the shade of each drawn tile that has all these corners.
 fn shades_at(tab: BrowserTab, corners: [(F64, F64)]) -> List<Int> {

@@ -2,12 +2,12 @@
 // source, and the rules' tests run as native code, so neither would see a digit that it loses.
 import test_tabs { css }
 
-import ./driving { enter, open }
-import ./reading { text_of }
-import ./rules/equivalence { compare }
-import ./rules/form { Form, max_coefficient }
-import ./rules/reduction { reduce }
-import ./rules/samples { thin_form }
+import ./helpers/driving { enter, open }
+import ./helpers/reading { text_of }
+import ../rules/equivalence { compare }
+import ../rules/form { Form, max_coefficient }
+import ../rules/reduction { reduce }
+import ../rules/samples { thin_form }
 
 with test_tabs
 

@@ -1,8 +1,8 @@
 // A test tab can't turn the wheel with a key held, so test/wheel.py does that to the built page.
 import test_tabs { BrowserTab, css }
 
-import ./driving { click_tile, open_sized }
-import ./reading { text_of, tick_at }
+import ./helpers/driving { click_tile, open_sized }
+import ./helpers/reading { text_of, tick_at }
 
 with test_tabs
 
