@@ -1,3 +1,4 @@
+// All reduced forms: which discriminant is listed, and what can be done with a listed form.
 import test_tabs { css, wait }
 
 import ./helpers/driving { enter, open_list, open_topic }
@@ -76,26 +77,9 @@ test "a form that was shown is forgotten with its discriminant" {
   expect not tab.is_visible("Use as f")
 }
 
-test "every column of the table shows, on a phone and on a projector" {
-  tab = open_list(-9999999)
-  for width in [360, 1024] {
-    tab.resize(width, 768)
-    (table, card) = (tab.bounding_box(css("table")), tab.bounding_box(css(".census .card")))
-    expect table.x + table.width < card.x + card.width
-  }
-}
-
 test "the roots above the picture are counted" {
   // Those are the roots of (1, 1, 120), (2, ±1, 60) and (3, ±1, 40).
   expect text_of(open_list(-479), "#higher") == "↑ 5 more"
-}
-
-test "a new discriminant starts on the first page" {
-  tab = open_list(-479)
-  tab.click("Next page")
-  expect not tab.is_visible(css(".badge", text: "principal"))
-  tab.click("−999479")
-  expect tab.is_visible(css(".badge", text: "principal"))
 }
 
 test "Same as f brings back f's list, and only that list says what f reduces to" {

@@ -71,28 +71,3 @@ test "orders sort by number, across the pages" {
   tab.click("Page 3")
   expect text_of(tab, ".order") == "5 5 5 5 1"
 }
-
-fn expect_apart(tab: BrowserTab, selector: Str, gap: F64) {
-  boxes = tab.bounding_boxes(css(selector))
-  for at, box in boxes {
-    for other in boxes[..at] {
-      is_on_same_line = other.y < box.y + box.height and box.y < other.y + other.height
-      expect not is_on_same_line or other.x + other.width + gap <= box.x
-    }
-  }
-}
-
-test "at any width, the longest rows show in full, and the headings stand apart" {
-  set_time_limit(3m)
-
-  // Sorted by order, one page has the longest a, b and c.
-  tab = open_list(-9_999_999)
-  tab.type("Rows per page", "100")
-  click_header(tab, "Order")
-  for width in [320, 360, 390, 700, 1024, 1280] {
-    tab.resize(width, 900)
-    expect not tab.overflows_horizontally(css("html, .data-table, td"))
-    expect_apart(tab, "th span:not(.sr-only)", 16.0)
-    expect_apart(tab, "td > .math, .badge:first-child, td button", 6.0)
-  }
-}

@@ -1,3 +1,4 @@
+// The table in All reduced forms: its pages, sorting, notes and layout.
 import test_tabs { BrowserTab, css, wait }
 
 import ./helpers/driving { click_header, open, open_list }
@@ -98,4 +99,46 @@ test "the last page of the largest list has its last forms" {
   tab.click("Page 219")
   expect rows(tab).map(row => (row.a, row.b, row.c))
     == [(1771, -1682, 1811), (1771, 1682, 1811), (1780, -1720, 1820), (1780, 1720, 1820)]
+}
+
+test "a new discriminant starts on the first page" {
+  tab = open_list(-479)
+  tab.click("Next page")
+  expect not tab.is_visible(css(".badge", text: "principal"))
+  tab.click("−999479")
+  expect tab.is_visible(css(".badge", text: "principal"))
+}
+
+test "every column of the table shows, on a phone and on a projector" {
+  tab = open_list(-9999999)
+  for width in [360, 1024] {
+    tab.resize(width, 768)
+    (table, card) = (tab.bounding_box(css("table")), tab.bounding_box(css(".census .card")))
+    expect table.x + table.width < card.x + card.width
+  }
+}
+
+fn expect_apart(tab: BrowserTab, selector: Str, gap: F64) {
+  boxes = tab.bounding_boxes(css(selector))
+  for at, box in boxes {
+    for other in boxes[..at] {
+      is_on_same_line = other.y < box.y + box.height and box.y < other.y + other.height
+      expect not is_on_same_line or other.x + other.width + gap <= box.x
+    }
+  }
+}
+
+test "at any width, the longest rows show in full, and the headings stand apart" {
+  set_time_limit(3m)
+
+  // Sorted by order, one page has the longest a, b and c.
+  tab = open_list(-9_999_999)
+  tab.type("Rows per page", "100")
+  click_header(tab, "Order")
+  for width in [320, 360, 390, 700, 1024, 1280] {
+    tab.resize(width, 900)
+    expect not tab.overflows_horizontally(css("html, .data-table, td"))
+    expect_apart(tab, "th span:not(.sr-only)", 16.0)
+    expect_apart(tab, "td > .math, .badge:first-child, td button", 6.0)
+  }
 }

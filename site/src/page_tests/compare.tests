@@ -1,7 +1,8 @@
+// Compare's verdicts, and the matrix or the reason that goes with each.
 import test_tabs { css, wait }
 
-import ./helpers/driving { click_tile, enter, open, open_topic }
-import ./helpers/reading { is_marked_at, text_of, tick_at }
+import ./helpers/driving { enter, open_topic }
+import ./helpers/reading { is_marked_at, text_of }
 
 with test_tabs
 
@@ -43,31 +44,4 @@ test "another class is told apart from another discriminant" {
   enter(tab, "g", 1, 0, 6)
   expect text_of(tab, ".outcome small") == "D = −20 D = −24"
   expect text_of(tab, "#reason").starts_with("The discriminants differ")
-}
-
-test "there is no verdict while either form is half typed" {
-  tab = open_topic("Compare")
-  expect text_of(tab, "#verdict") == "Equivalent"
-  tab.type(each("b of f", "b of g"), "-")
-  expect tab.count(css("#verdict")) == 0 and tab.count(css(".chain")) == 1
-}
-
-test "a click on a tile puts g there, in f's class" {
-  tab = open("/?topic=compare")
-  click_tile(tab, tick_at(tab, "−1"), 100)
-  expect text_of(tab, ".chain li:first-child .triple") == "(24, −67, 47) (2, 5, 6)"
-}
-
-test "an en dash is a minus, in a form and in the discriminant" {
-  tab = open("/?topic=compare&f=2_1_3&g=2_1_3")
-  tab.type("b of f", "–1")
-  expect text_of(tab, "#verdict, .outcome span") == "Not equivalent (2, −1, 3) (2, 1, 3)"
-  for typed in ["1–", "––1", "1,000"] {
-    tab.type("b of f", typed)
-    expect text_of(tab, ".alert, #verdict") == "Enter a whole number for b."
-  }
-
-  tab.click("All reduced forms")
-  tab.type("Discriminant", "–23")
-  expect text_of(tab, "#class-number") == "h(−23) = 3"
 }

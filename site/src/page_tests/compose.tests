@@ -1,6 +1,7 @@
+// Compose's product, identity, refusals and buttons.
 import test_tabs { BrowserTab, css, wait }
 
-import ./helpers/driving { click_tile, enter, open, open_list }
+import ./helpers/driving { enter, open, open_list }
 import ./helpers/reading { fields_of, fields_of_both, is_marked_at, text_of, topic_of }
 
 with test_tabs
@@ -133,15 +134,6 @@ test "each example has the product that was worked by hand" {
     tab.click(example)
     expect text_of(tab, "#product") == "Product {product}"
   }
-}
-
-test "no tile is offered or picked, by the pointer or the keys" {
-  tab = open("/?topic=compose")
-  tab.point_at(css("#plane"), 300, 100)
-  expect tab.count(css("#offer")) == 0
-  click_tile(tab, 300, 100)
-  tab.press_in(css(".keys"), "enter")
-  expect fields_of_both(tab) == ["24", "-67", "47", "9", "25", "18"]
 }
 
 test "Inverse of f makes the product principal" {

@@ -1,7 +1,8 @@
-// A test tab can't turn the wheel with a key held, so test/wheel.py does that to the built page.
+// Dragging, pinching and the wheel. A test tab can't turn the wheel with a key held, so
+// test/wheel.py does that to the built page.
 import test_tabs { BrowserTab, css }
 
-import ./helpers/driving { click_tile, open_sized }
+import ./helpers/driving { click_tile, open, open_sized }
 import ./helpers/reading { text_of, tick_at }
 
 with test_tabs
@@ -63,4 +64,16 @@ test "the wheel by itself, or a finger that goes up, scrolls the page and not th
 
   expect tab.bounding_box(plane()).y < top - 30.0
   expect (tick_at(tab, "0"), tick_at(tab, "1")) == (zero, one) and tab.value("a of f") == "24"
+}
+
+test "a drag slides the picture, and stops when it's let go" {
+  tab = open()
+  before = tick_at(tab, "0")
+  tab.point_at(css("#plane"), 300, 100)
+  tab.pointer_down()
+  tab.point_at(css("#plane"), 200, 100)
+  tab.pointer_up()
+  tab.point_at(css("#plane"), 100, 100)
+  expect tick_at(tab, "0").is_near(before - 100.0, 1.0)
+  expect tab.value("a of f") == "24"
 }

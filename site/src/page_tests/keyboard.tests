@@ -1,3 +1,4 @@
+// The keys that step and play, and those that move around the picture.
 import test_tabs { BrowserTab, css, wait }
 
 import ./helpers/driving { click_tile, open }
@@ -76,4 +77,26 @@ test "after a click on the picture, the arrows still step" {
   tab.press("right")
   wait(3s)
   expect text_of(tab, "#progress") == "Step 1 of 1" and tab.count(css(".sight")) == 0
+}
+
+test "the keys step and play, except in a field or on the tabs" {
+  tab = open()
+  for key in ["right", "right", "left"] { tab.press(key) }
+  wait(3s)
+  expect text_of(tab, "#progress") == "Step 1 of 5"
+  tab.press("p")
+  wait(8s)
+  tab.press_in("a of f", "left")
+  wait(3s)
+  expect text_of(tab, "#progress") == "Step 5 of 5"
+  tab.press_in("Reduce", "right")
+  wait(3s)
+  expect text_of(tab, "#verdict, #progress") == "Equivalent Step 0 of 5"
+}
+
+test "Enter in a field plays the reduction" {
+  tab = open()
+  tab.press_in("c of f", "enter")
+  wait(8s)
+  expect text_of(tab, "#progress") == "Step 5 of 5"
 }

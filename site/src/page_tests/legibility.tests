@@ -1,7 +1,7 @@
 // A figure that's partly hidden can be read as another.
 import test_tabs { BrowserTab, css, wait }
 
-import ./helpers/driving { open_sized }
+import ./helpers/driving { open, open_sized }
 import ./helpers/reading { tick_at }
 
 with test_tabs
@@ -201,4 +201,13 @@ test "in Compose, they can be read all through every hop, even in a close-up" {
   }
 
   expect_three_letters(tab)
+}
+
+test "every topic fits a phone, even with the longest numbers" {
+  tab = open("/?f=1000000000_-1999999999_1000000000&g=999999999_7_1000000000&d=-999479")
+  tab.resize(360, 740)
+  for topic in ["Reduce", "Compare", "Compose", "All reduced forms"] {
+    tab.click(topic)
+    expect not tab.overflows_horizontally(css("html"))
+  }
 }

@@ -1,7 +1,8 @@
+// What a tile offers, and what a click or a tap on it does.
 import test_tabs { BrowserTab, css }
 
 import ./helpers/driving { click_tile, open }
-import ./helpers/reading { text_of, tick_at }
+import ./helpers/reading { fields_of_both, text_of, tick_at }
 
 with test_tabs
 
@@ -41,4 +42,33 @@ test "the mark of a tap that was refused goes with its class" {
   expect text_of(tab, "#offer") == refusal
   tab.tap("Five hops")
   expect tab.count(css("#offer")) == 0
+}
+
+test "a click on a tile starts from the form that it offered, and the axis offers none" {
+  tab = open()
+  tab.point_at(css("#plane"), 300, 435)
+  expect tab.count(css("#offer")) == 0
+
+  // The reduced root has a real part of −1/4, so the one in this tile has −5/4.
+  tab.point_at(css("#plane"), tick_at(tab, "−1"), 100)
+  expect text_of(tab, "#offer") == "Click for (2, 5, 6)"
+  dot = tab.attribute(css(".offered-root"), "d") else panic("the offer has no root")
+  expect tab.attribute(css(".orbit"), "d")?.contains(dot) == true
+  click_tile(tab, tick_at(tab, "−1"), 100)
+  expect text_of(tab, ".chain .triple") == "(2, 5, 6) (2, 1, 3)"
+}
+
+test "a click on a tile puts g there, in f's class" {
+  tab = open("/?topic=compare")
+  click_tile(tab, tick_at(tab, "−1"), 100)
+  expect text_of(tab, ".chain li:first-child .triple") == "(24, −67, 47) (2, 5, 6)"
+}
+
+test "no tile is offered or picked, by the pointer or the keys" {
+  tab = open("/?topic=compose")
+  tab.point_at(css("#plane"), 300, 100)
+  expect tab.count(css("#offer")) == 0
+  click_tile(tab, 300, 100)
+  tab.press_in(css(".keys"), "enter")
+  expect fields_of_both(tab) == ["24", "-67", "47", "9", "25", "18"]
 }

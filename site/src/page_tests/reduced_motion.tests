@@ -1,3 +1,4 @@
+// For a device that asks for less motion, the root and the camera cut from place to place.
 import test_tabs { BrowserTab, becomes_true, css, open_blank_tab, wait }
 
 import ./helpers/driving { open }
