@@ -1,7 +1,7 @@
 // All reduced forms: which discriminant is listed, and what can be done with a listed form.
 import test_tabs { css, wait }
 
-import ./helpers/driving { enter, open_list, open_topic }
+import ./helpers/driving { enter, open, open_list, open_topic }
 import ./helpers/reading { scale_of, text_of }
 
 with test_tabs
@@ -96,4 +96,17 @@ test "Show all brings in the roots that were above the picture" {
   tab.click("Show all")
   wait(3s)
   expect tab.count(css("#higher")) == 0
+}
+
+test "f's own form has every note that applies, and showing it adds no second disc" {
+  tab = open("/?topic=census&f=3_-3_3")
+  expect text_of(tab, "#count, #class-number") == "2 reduced forms h(−27) = 1"
+  expect text_of(tab, ".facts > :nth-last-child(-n + 2)") == "f reduces to (3, 3, 3)"
+  expect text_of(tab, ".coefficient, .order, .genus, .badge")
+    == "1 1 7 1 1 principal boundary 3 3 3 class of f boundary factor 3"
+  tab.click("Show (3, 3, 3)")
+  wait(2s)
+  expect tab.count(css(".disc")) == 1 and tab.texts(css(".letter, .caption")) == ["f", "(3, 3, 3)"]
+  expect tab.is_visible("Use as f") and tab.is_visible("Compare with f")
+  expect not tab.is_visible("Compose with f")
 }

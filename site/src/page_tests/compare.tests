@@ -1,7 +1,7 @@
 // Compare's verdicts, and the matrix or the reason that goes with each.
 import test_tabs { css, wait }
 
-import ./helpers/driving { enter, open_topic }
+import ./helpers/driving { enter, open, open_topic }
 import ./helpers/reading { is_marked_at, text_of }
 
 with test_tabs
@@ -44,4 +44,14 @@ test "another class is told apart from another discriminant" {
   enter(tab, "g", 1, 0, 6)
   expect text_of(tab, ".outcome small") == "D = −20 D = −24"
   expect text_of(tab, "#reason").starts_with("The discriminants differ")
+}
+
+test "forms with a common factor can be equivalent, though they aren't composed" {
+  tab = open("/?topic=compare&f=6_10_6&g=10_-14_6")
+  expect text_of(tab, "#verdict, .outcome > *") == "Equivalent (2, 2, 6) D = −44 (2, 2, 6) D = −44"
+  expect text_of(tab, "#matrix .matrix span, #matrix small") == "−1 0 2 −1 det = 1"
+  expect text_of(tab, "#substitution") == "f(−x, 2x − y)"
+  tab.click("Compose")
+  expect text_of(tab, ".alert, #product")
+    == "The form f has the common factor 2. Only primitive forms are composed."
 }

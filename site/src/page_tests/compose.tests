@@ -88,6 +88,15 @@ test "f and g keep their own places in the identity, and their own orders" {
   expect tab.texts(css("#m-and-e span")) == ["m = (b + b′)/2 = −1", "e = gcd(a, a′, m) = 1"]
 }
 
+test "where f, g and F are all the principal form, each still has its letter" {
+  tab = open_pair("f=1_-1_1&g=3_3_1")
+  expect text_of(tab, ".outcome span") == "(1, 1, 1) (1, 1, 1) (1, 1, 1)"
+  expect answer(tab) == "(1, 1, 1) Product (1, 1, 1) order 1 order 1 order 1"
+  expect text_of(tab, "#identity") == "(x² + xy + y²)(z² + zw + w²) = X² + XY + Y²"
+  expect sums(tab) == ["X = xz − yw", "Y = xw + yz + yw"]
+  expect tab.is_disabled("Play") and tab.texts(css(".letter")) == ["f", "g", "F"]
+}
+
 test "a large pair is exact, and the camera follows its deep root" {
   set_time_limit(120s)
   tab = open_pair(large_pair)

@@ -1,8 +1,9 @@
-// What a tile offers, and what a click or a tap on it does.
+// What a tile offers, and what a click or a tap on it does. A test tab has no middle button, so
+// test/mouse_buttons.py tries the other buttons.
 import test_tabs { BrowserTab, css }
 
 import ./helpers/driving { click_tile, open }
-import ./helpers/reading { fields_of_both, text_of, tick_at }
+import ./helpers/reading { fields_of, fields_of_both, text_of, tick_at }
 
 with test_tabs
 
@@ -71,4 +72,16 @@ test "no tile is offered or picked, by the pointer or the keys" {
   click_tile(tab, 300, 100)
   tab.press_in(css(".keys"), "enter")
   expect fields_of_both(tab) == ["24", "-67", "47", "9", "25", "18"]
+}
+
+test "All reduced forms has no offer and no sight, and neither a click nor Enter picks there" {
+  tab = open("/?topic=census")
+  tab.point_at(css("#plane"), 100, 100)
+  expect tab.count(css("#offer")) == 0
+  click_tile(tab, 100, 100)
+  tab.press_in(css(".keys"), "enter")
+  expect tab.is_focused(css(".keys")) and tab.count(css("#offer, .sight")) == 0
+  expect fields_of(tab, "f") == ["24", "-67", "47"] and tab.value("Discriminant") == "-23"
+  tab.click("Compare")
+  expect fields_of(tab, "g") == ["9", "25", "18"]
 }

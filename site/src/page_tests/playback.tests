@@ -55,3 +55,15 @@ test "a form that is already reduced has nothing to play" {
   expect tab.is_disabled("Play") and tab.is_disabled("Back") and tab.is_disabled("Next")
   expect text_of(tab, "#discriminant") == "−163"
 }
+
+test "the shorter of two reductions waits at its last step" {
+  tab = open("/?topic=compare&f=2_5_6&g=9_25_18")
+  tab.click(css(".chain.form-g li:last-child button"))
+  expect text_of(tab, "#progress") == "Step 3 of 3"
+  expect text_of(tab, "[aria-current] .triple") == "(2, 1, 3) (2, 1, 3)"
+  tab.click("Back")
+  wait(2s)
+  expect text_of(tab, "#progress") == "Step 2 of 3"
+  expect text_of(tab, ".form-f [aria-current] .triple, .caption.form-f") == "(2, 1, 3) (2, 1, 3)"
+  expect text_of(tab, ".form-g [aria-current] .triple, .caption.form-g") == "(2, −7, 9) (2, −7, 9)"
+}

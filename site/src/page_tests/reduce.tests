@@ -67,3 +67,14 @@ test "scrambling changes the form and keeps its class" {
     expect tab.count(css(".hop")) >= 3 and tab.texts(css(".chain .triple")).last() == "(2, −1, 3)"
   }
 }
+
+test "a form that begins with a flip is reduced in two moves" {
+  tab = open("/?f=58_-41_9")
+  expect tab.texts(css(".chain small, .chain .triple"))
+    == ["start of f", "(58, −41, 9)", "flip S", "(9, 41, 58)", "shift T⁻²", "(9, 5, 12)"]
+  tab.click(css(".chain li:last-child button"))
+  expect text_of(tab, "#polynomial") == "9x² + 5xy + 12y²"
+  expect text_of(tab, "#substitution") == "f(−y, x − 2y)"
+  expect text_of(tab, "#matrix .matrix span, #matrix small") == "0 −1 1 −2 det = 1"
+  expect text_of(tab, "#discriminant") == "−407" and text_of(tab, "#root") == "(−5 + √−407) / 18"
+}
