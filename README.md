@@ -63,16 +63,16 @@ These are proved within the limits: a and c up to 1,000,000,000, and for lists a
 | The first matrix is the identity. Each later one is the one before times its move, on the right. A shift replaces x by x + ky, and a flip replaces (x, y) by (−y, x). | rules/reduction.stet |
 | Each move turns one step's form into the next. It's a shift just when b is outside −a < b ≤ a, and then it brings b inside. | rules/reduction.stet |
 | Shifts and flips alternate, always reach a reduced form with no overflow, and stop at the first one. | rules/reduction.stet |
-| No two different reduced forms are equivalent, on the boundary or off it. | rules/uniqueness.stet |
-| Two forms are called equivalent exactly when their reduced forms match. The matrix given then carries one to the other, by reducing the first and undoing the reduction of the second. Forms that are equivalent are never called anything else. | rules/equivalence.stet |
-| A discriminant's list has all of its reduced forms, each once, and nothing else. Each form of that discriminant is equivalent to exactly one of them. The list's orders, genera and class group are only tested. | rules/classes.stet, rules/counting.stet |
-| With each ± written out, the entries that Copy list works from give every reduced form of the discriminant once, and nothing else. They go by a and then the size of b, and a b of 0 is never paired. Writing them as text is only tested. | rules/mirrors.stet |
-| The common factor is the greatest number that divides a, b and c, and equivalent forms have the same one. The class number counts the listed forms where it's 1. | rules/classes.stet, rules/counting.stet |
+| No two different reduced forms are equivalent, on the boundary or off it. | rules/proofs/uniqueness.stet |
+| Two forms are called equivalent exactly when their reduced forms match. The matrix given then carries one to the other, by reducing the first and undoing the reduction of the second. Forms that are equivalent are never called anything else. | rules/equivalence.stet, rules/proofs/verdicts.stet |
+| A discriminant's list has all of its reduced forms, each once, and nothing else. Each form of that discriminant is equivalent to exactly one of them. The list's orders, genera and class group are only tested. | rules/classes.stet, rules/proofs/listed_classes.stet |
+| With each ± written out, the entries that Copy list works from give every reduced form of the discriminant once, and nothing else. They go by a and then the size of b, and a b of 0 is never paired. Writing them as text is only tested. | rules/mirrors.stet, rules/proofs/unfolding.stet |
+| The common factor is the greatest number that divides a, b and c, and equivalent forms have the same one. The class number counts the listed forms where it's 1. | rules/classes.stet, rules/proofs/listed_classes.stet |
 | Two forms can be composed exactly when they share a discriminant, are primitive and are within the limit. Otherwise the reason that's given is the first that applies. | rules/composition.stet |
 | The composite F has the discriminant of f and g, and meets the definition under Composing, above. Nothing overflows on the way. | rules/composition.stet |
 | The equation that Compose shows is true for all integers: f's reduced form at (x, y), times g's at (z, w), is F(X, Y). There X begins e·xz, and Y = (a·xw + a′·yz + m·yw)/e. | rules/composition.stet |
-| The product is F's reduced form, and depends only on the classes of f and g. | rules/composition.stet, rules/group_laws.stet |
-| The product of two primitive reduced forms of one discriminant is another. It's commutative and associative, the principal form is its identity, and a form times its inverse is principal. | rules/group_laws.stet |
+| The product is F's reduced form, and depends only on the classes of f and g. | rules/composition.stet, rules/proofs/group_laws.stet |
+| The product of two primitive reduced forms of one discriminant is another. It's commutative and associative, the principal form is its identity, and a form times its inverse is principal. | rules/proofs/group_laws.stet |
 | An order in Compose is the form's least positive power that's principal. That the search for it always ends is only tested. | rules/composition.stet |
 | Two tiles get the same one of the six shades exactly when their matrices are in the same coset of Γ(2). | geometry/cosets.stet, geometry/tiling.stet |
 | A tile offers the form that the tile's matrix carries to f's reduced form, unless that's past the limits. Which tile was clicked, and where a root is drawn, are only tested. | geometry/tiling.stet |
@@ -102,7 +102,7 @@ These are proved within the limits: a and c up to 1,000,000,000, and for lists a
 
 ## The code
 
-In site/src, rules/ is the exact arithmetic and its proofs, geometry/ is the half-plane in floats, text/ reads and writes the notation and links, state/ has the page's vars, and views/ draws them.
+In site/src, rules/ is the exact arithmetic, rules/proofs/ is what only proves it, geometry/ is the half-plane in floats, text/ reads and writes the notation and links, state/ has the page's vars, and views/ draws them.
 
 It uses Stet's look, tabs, shortcuts, icons, data_table, gestures and zoomable's buttons. Five parts were left:
 

@@ -2,11 +2,11 @@
 import ./bezout { bezout_of_three }
 import ./classes { common_factor, is_primitive, max_listed }
 import ./form { Form }
-import ./lemmas { value_at }
-import ./pairing { Pair, Pairing, composes, gives_factors, values_multiply }
+import ./proofs/composites { Pair, Pairing, composes, gives_factors, values_multiply }
+import ./proofs/substitution { value_at }
 import ./reduction { Reduction, reduce }
 
-part composition_lemmas
+part proofs/composition_steps
 
 pub type Obstacle = other_discriminant | factor_of_first(Int) | factor_of_second(Int) | past_limit
 
@@ -44,10 +44,6 @@ pub fn are_in_range(first: Form, second: Form) -> Bool {
 
 // The coefficients of a sum of xz, xw, yz and yw.
 pub data Bilinear { xz: Int, xw: Int, yz: Int, yw: Int }
-
-pub spec fn Bilinear.at(self, x: Int, y: Int, z: Int, w: Int) -> Int {
-  @xz * x * z + @xw * x * w + @yz * y * z + @yw * y * w
-}
 
 // Two reduced forms and their composite, with first(x, y) · second(z, w) = composite(X, Y).
 // The composite's reduction ends at their product.
@@ -143,18 +139,6 @@ fn fitting_x(first: Form, second: Form, m: Int, e: Int, big_y: Bilinear) -> Bili
   k = (p * q - second.b + 2 * q * xw).floor_div(2 * p * q)
   prove -100_000_000_000_000 <= k <= 100_000_000_000_000
   Bilinear { xz: e, xw: xw - k * p, yz: yz - k * q, yw: yw - k * r }
-}
-
-// The identity that the page shows is true for integers of any size.
-pub proof fn identity_holds(f: Form, g: Form, x: Int, y: Int, z: Int, w: Int) {
-  require are_in_range(f, g)
-
-  spec made = compose(f, g)
-  claim value_at(made.first, x, y) * value_at(made.second, z, w)
-    == value_at(made.composite, made.big_x.at(x, y, z, w), made.big_y.at(x, y, z, w))
-
-  map = pairing_of(made.big_x, made.big_y)
-  values_multiply(map, made.first, made.second, made.composite, Pair { x, y }, Pair { x: z, y: w })
 }
 
 pub spec fn pairing_of(big_x: Bilinear, big_y: Bilinear) -> Pairing {

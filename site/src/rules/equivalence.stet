@@ -1,9 +1,9 @@
 // Whether some matrix of determinant one carries one form to another.
 import ./form { Form, carries }
-import ./lemmas { entries_are_small, inverse_carries_back, product_carries_on }
 import ./matrix { Matrix, is_product }
+import ./proofs/substitution { entries_are_small, inverse_carries_back, product_carries_on }
+import ./proofs/verdicts { discriminant_fixes_c }
 import ./reduction { reduce }
-import ./uniqueness { reduced_form_is_unique }
 
 // Mirror images reduce to (a, b, c) and (a, −b, c), so only a determinant of −1 joins them.
 pub type Verdict = equivalent(Matrix) | mirror_images | other_class | other_discriminant
@@ -40,28 +40,4 @@ pub fn compare(first: Form, second: Form) -> Verdict {
   } else {
     :other_class
   }
-}
-
-// Two forms that really are equivalent are never called anything else.
-pub proof fn no_equivalence_is_missed(matrix: Matrix, first: Form, second: Form) {
-  require carries(matrix, first, second)
-
-  claim compare(first, second) is :equivalent(_)
-
-  // Go from one reduced form back to the first form, across to the second, and on to the other.
-  (left, right) = (reduce(first).end(), reduce(second).end())
-  entries_are_small(left.matrix, first, left.form)
-  inverse_carries_back(left.matrix, first, left.form)
-  back = left.matrix.inverse()
-  product_carries_on(back, matrix, left.form, first, second)
-  across = back.times(matrix)
-  product_carries_on(across, right.matrix, left.form, second, right.form)
-  reduced_form_is_unique(across.times(right.matrix), left.form, right.form)
-}
-
-proof fn discriminant_fixes_c(first: Form, second: Form) {
-  require first.a == second.a and first.b == -second.b
-  require first.discriminant() == second.discriminant()
-
-  claim first.c == second.c
 }

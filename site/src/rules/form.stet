@@ -1,6 +1,6 @@
 // Positive definite binary quadratic forms, and what a change of variables does to one.
-import ./lemmas { entries_are_small }
 import ./matrix { Matrix }
+import ./proofs/substitution { entries_are_small }
 
 // Up to this size a discriminant fits in 64 bits, and floats can still draw a root in its tile.
 pub const max_coefficient = 1_000_000_000
@@ -25,7 +25,7 @@ pub fn Form.checked(a: Int, b: Int, c: Int) -> Form? {
 }
 
 pub fn Form.discriminant(self) -> Int {
-  // This is the spec's formula. `discriminant_completes_the_square` in lemmas.stet checks it.
+  // This is the spec's formula. The lemma `discriminant_completes_the_square` checks it.
   claim result == @b * @b - 4 * @a * @c
   claim result < 0 and result.floor_mod(4) <= 1
   claim never panics
@@ -53,7 +53,7 @@ pub fn Form.transformed(self, matrix: Matrix) -> Form? {
 
   claim never panics
 
-  // A larger entry can't give a form within the limit, as `entries_are_small` in lemmas.stet shows.
+  // A larger entry can't give a form within the limit, as the lemma `entries_are_small` shows.
   if not matrix.entries().all(entry => Middle.of(entry) is not none) { return none }
   (p, q, r, s) = (i128(matrix.p), i128(matrix.q), i128(matrix.r), i128(matrix.s))
   Form.checked(

@@ -1,5 +1,5 @@
 // Shortens a list of reduced forms as books do, by giving a form and its mirror image one entry.
-import ./classes { Listable, comes_before, reduced_forms }
+import ./classes { comes_before }
 import ./form { Form }
 
 // A pair stands for both (a, b, c) and (a, −b, c).
@@ -27,36 +27,5 @@ pub fn fold_mirrors(listed: [Form]) -> List<Folded> {
 spec fn is_in_order(forms: [Form]) -> Bool {
   every later in 0..forms.size {
     every earlier in 0..later { comes_before(forms[earlier], forms[later]) }
-  }
-}
-
-spec fn stands_for(entry: Folded, form: Form) -> Bool {
-  form.a == entry.form.a
-    and form.c == entry.form.c
-    and (form.b == entry.form.b or (entry.is_pair and form.b == -entry.form.b))
-}
-
-// Someone who writes out each ± gets every reduced form of the discriminant, once, and no other.
-pub proof fn entries_unfold_to_the_list(discriminant: Listable, form: Form) {
-  spec entries = fold_mirrors(reduced_forms(discriminant))
-  claim (form.is_reduced() and form.discriminant() == discriminant)
-    == any entry in entries { stands_for(entry, form) }
-
-  claim every later in 0..entries.size {
-    every earlier in 0..later {
-      comes_before(entries[earlier].form, entries[later].form)
-        and not (stands_for(entries[earlier], form) and stands_for(entries[later], form))
-    }
-  }
-
-  spec listed = reduced_forms(discriminant)
-  prove every later in 0..listed.size {
-    every earlier in 0..later { comes_before(listed[earlier], listed[later]) }
-  }
-
-  // A form's entry is that of the listed form with the same size of b, and b ≥ 0.
-  if form.is_reduced() and form.discriminant() == discriminant {
-    spec upright = Form { ..form, b: max(form.b, -form.b) }
-    prove upright.is_reduced() and upright.discriminant() == discriminant
   }
 }

@@ -1,7 +1,7 @@
 // Gauss's reduction, which keeps every step that it takes.
 import ./form { Form, carries }
-import ./lemmas { carrying_keeps_discriminant, entries_are_small }
 import ./matrix { Matrix, has_rows, is_product, replacement }
+import ./proofs/substitution { carrying_keeps_discriminant, entries_are_small }
 
 pub type Move = shift(Int) | flip
 

@@ -1,20 +1,21 @@
 // The product makes a discriminant's primitive reduced forms a commutative group. Nothing here
 // runs.
-import ./associativity { Groupings, Made, groupings_agree }
-import ./classes { is_primitive }
-import ./composition {
+import ../classes { is_primitive }
+import ../composition {
   Composition, are_composable, are_in_range, compose, inverse, is_principal, pairing_of, product,
 }
-import ./coprime { composite_is_primitive }
-import ./counting { equivalent_forms_share_common_factor }
-import ./equivalence { no_equivalence_is_missed }
-import ./form { Form, carries }
-import ./matrix { Matrix }
-import ./pairing {
+import ../equivalence
+import ../form { Form, carries }
+import ../matrix { Matrix }
+import ../reduction { reduce }
+import ./associativity { Groupings, Made, groupings_agree }
+import ./composites {
   Pairing, composes, composite_moves, mirror_composes, moved_composite, moved_factor, norm,
   second_factor_moves, swapped, swapping_composes, unit, unit_composes,
 }
-import ./reduction { reduce }
+import ./listed_classes { equivalent_forms_share_common_factor }
+import ./primitive_forms { composite_is_primitive }
+import ./verdicts
 
 pub proof fn only_classes_matter(
   f: Form,
@@ -28,8 +29,8 @@ pub proof fn only_classes_matter(
 
   claim are_in_range(other_f, other_g) and product(other_f, other_g) == product(f, g)
 
-  no_equivalence_is_missed(of_f, f, other_f)
-  no_equivalence_is_missed(of_g, g, other_g)
+  verdicts.no_equivalence_is_missed(of_f, f, other_f)
+  verdicts.no_equivalence_is_missed(of_g, g, other_g)
 }
 
 // This says that both are members of the group of one discriminant.

@@ -1,9 +1,9 @@
 // Why counting a list's primitive forms counts the classes of primitive forms. Nothing here runs.
-import ./classes { Listable, comes_before, common_factor, divides, reduced_forms }
-import ./form { Form, carries }
-import ./lemmas { entries_are_small, inverse_carries_back, product_carries_on }
-import ./matrix { Matrix }
-import ./reduction { reduce }
+import ../classes { Listable, comes_before, common_factor, divides, reduced_forms }
+import ../form { Form, carries }
+import ../matrix { Matrix }
+import ../reduction { reduce }
+import ./substitution { entries_are_small, inverse_carries_back, product_carries_on }
 import ./uniqueness { reduced_form_is_unique }
 
 // The page says that each form of a discriminant is equivalent to exactly one in its list.

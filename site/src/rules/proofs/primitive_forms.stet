@@ -1,9 +1,9 @@
 // What composition gets from a primitive form. Nothing here runs.
-import ./bezout { bezout_of_three }
-import ./classes { common_factor, divides, is_primitive }
-import ./form { Form }
-import ./lemmas { value_at }
-import ./pairing { Pair, Pairing, composes, cross, gives_factors, values_multiply }
+import ../bezout { bezout_of_three }
+import ../classes { common_factor, divides, is_primitive }
+import ../form { Form }
+import ./composites { Pair, Pairing, composes, cross, gives_factors, values_multiply }
+import ./substitution { value_at }
 
 proof fn primitive_form_cancels(form: Form, n: Int, d: Int) {
   require is_primitive(form) and d >= 1

@@ -1,6 +1,6 @@
 // Facts about changes of variables, which the other proofs share. Nothing here runs.
-import ./form { Form, carries, max_coefficient }
-import ./matrix { Matrix }
+import ../form { Form, carries, max_coefficient }
+import ../matrix { Matrix }
 
 pub spec fn value_at(form: Form, x: Int, y: Int) -> Int {
   form.a * x * x + form.b * x * y + form.c * y * y

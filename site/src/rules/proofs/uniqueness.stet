@@ -1,8 +1,10 @@
 // Gauss's theorem that a class has only one reduced form. Nothing here runs. It's what lets the
 // page say that two forms are not equivalent.
-import ./form { Form, carries }
-import ./lemmas { carrying_keeps_discriminant, entries_are_small, inverse_carries_back, value_at }
-import ./matrix { Matrix }
+import ../form { Form, carries }
+import ../matrix { Matrix }
+import ./substitution {
+  carrying_keeps_discriminant, entries_are_small, inverse_carries_back, value_at,
+}
 
 pub proof fn reduced_form_is_unique(matrix: Matrix, from: Form, to: Form) {
   require from.is_reduced() and to.is_reduced() and carries(matrix, from, to)

@@ -3,14 +3,14 @@
 // Each grouping maps three pairs to one. The two maps differ by a matrix, which at first has the
 // denominator f.a × g.a. Since the forms are primitive that cancels, and the matrix then carries
 // one composite to the other.
-import ./classes { is_primitive }
-import ./coprime { dot, values_span }
-import ./form { Form, carries }
-import ./lemmas { small_value_has_small_point, value_at }
-import ./matrix { matrix_of }
-import ./pairing {
+import ../classes { is_primitive }
+import ../form { Form, carries }
+import ../matrix { matrix_of }
+import ./composites {
   Pair, Pairing, acted, action_passes_through, areas_multiply, composes, cross, values_multiply,
 }
+import ./primitive_forms { dot, values_span }
+import ./substitution { small_value_has_small_point, value_at }
 import ./uniqueness { reduced_form_is_unique }
 
 // A composite, and the pairing that makes it one.

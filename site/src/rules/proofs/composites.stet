@@ -1,8 +1,8 @@
 // What it means for one form to be a composite of two others, however it was found. Nothing here
 // runs.
-import ./form { Form, carries }
-import ./lemmas { value_at }
-import ./matrix { Matrix }
+import ../form { Form, carries }
+import ../matrix { Matrix }
+import ./substitution { value_at }
 
 pub spec data Pair { x: Int, y: Int }
 

@@ -1,5 +1,21 @@
-// The steps in the proof of `compose`. Nothing here runs.
+// The identity that `compose` gives, and the steps in the proof of its claims. Nothing here runs.
 part of composition
+
+// The identity that the page shows is true for integers of any size.
+pub proof fn identity_holds(f: Form, g: Form, x: Int, y: Int, z: Int, w: Int) {
+  require are_in_range(f, g)
+
+  spec made = compose(f, g)
+  claim value_at(made.first, x, y) * value_at(made.second, z, w)
+    == value_at(made.composite, made.big_x.at(x, y, z, w), made.big_y.at(x, y, z, w))
+
+  map = pairing_of(made.big_x, made.big_y)
+  values_multiply(map, made.first, made.second, made.composite, Pair { x, y }, Pair { x: z, y: w })
+}
+
+pub spec fn Bilinear.at(self, x: Int, y: Int, z: Int, w: Int) -> Int {
+  @xz * x * z + @xw * x * w + @yz * y * z + @yw * y * w
+}
 
 proof fn third_is_small(a: Int, b: Int, c: Int) {
   require 1 <= a <= 4_000_000 and -a < b <= a and -max_listed <= b * b - 4 * a * c < 0
