@@ -34,11 +34,11 @@ pub fn obstacle(first: Form, second: Form) -> Obstacle? {
 }
 
 pub spec fn are_composable(first: Form, second: Form) -> Bool {
-  are_in_range(first, second) and is_primitive(first) and is_primitive(second)
+  share_listable_discriminant(first, second) and is_primitive(first) and is_primitive(second)
 }
 
 // The arithmetic needs only this. It's the group that needs primitive forms.
-pub fn are_in_range(first: Form, second: Form) -> Bool {
+pub fn share_listable_discriminant(first: Form, second: Form) -> Bool {
   first.discriminant() == second.discriminant() and first.discriminant() >= -max_listed
 }
 
@@ -59,7 +59,7 @@ pub data Composition {
 }
 
 pub fn compose(f: Form, g: Form) -> Composition {
-  require are_in_range(f, g)
+  require share_listable_discriminant(f, g)
   claim result.first == reduce(f).end().form and result.second == reduce(g).end().form
   claim result.composite.discriminant() == f.discriminant()
   claim result.reduction.start == result.composite
@@ -77,7 +77,9 @@ pub fn compose(f: Form, g: Form) -> Composition {
 }
 
 fn compose_reduced(first: Form, second: Form) -> Composition {
-  proved require are_in_range(first, second) and first.is_reduced() and second.is_reduced()
+  proved require share_listable_discriminant(first, second)
+    and first.is_reduced()
+    and second.is_reduced()
   claim result.first == first and result.second == second
   claim result.reduction.start == result.composite
   claim result.composite.discriminant() == first.discriminant()
@@ -86,7 +88,7 @@ fn compose_reduced(first: Form, second: Form) -> Composition {
   claim terminates
   claim never panics
 
-  prove is_small(first) and is_small(second)
+  prove has_small_coefficients(first) and has_small_coefficients(second)
   prove (first.b + second.b) % 2 == 0
   m = (first.b + second.b) / 2
   e = first.a.gcd(second.a).gcd(m)
@@ -108,8 +110,8 @@ fn compose_reduced(first: Form, second: Form) -> Composition {
 // Returns the X that goes with Y, and puts B in the range −A < B ≤ A.
 fn fitting_x(first: Form, second: Form, m: Int, e: Int, big_y: Bilinear) -> Bilinear {
   proved require first.discriminant() == second.discriminant()
-    and is_small(first)
-    and is_small(second)
+    and has_small_coefficients(first)
+    and has_small_coefficients(second)
   proved require 2 * m == first.b + second.b and e == first.a.gcd(second.a).gcd(m)
   proved require (big_y.xz, e * big_y.xw, e * big_y.yz, e * big_y.yw) == (0, first.a, second.a, m)
   claim result.xz == e and gives_factors(pairing_of(result, big_y), first, second)
@@ -172,7 +174,7 @@ spec fn meets_congruences(first: Form, second: Form, composite: Form, m: Int, e:
 }
 
 pub fn product(f: Form, g: Form) -> Form {
-  require are_in_range(f, g)
+  require share_listable_discriminant(f, g)
   claim result == compose(f, g).reduction.end().form
   claim result.is_reduced() and result.discriminant() == f.discriminant()
   claim terminates

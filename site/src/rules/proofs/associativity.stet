@@ -14,10 +14,18 @@ import ./substitution { small_value_has_small_point, value_at }
 import ./uniqueness { reduced_form_is_unique }
 
 // A composite, and the pairing that makes it one.
-pub spec data Made { form: Form, map: Pairing }
+pub spec data Composite { form: Form, map: Pairing }
 
 // `left` is (fg)h, and `right` is f(gh).
-pub spec data Groupings { f: Form, g: Form, h: Form, fg: Made, gh: Made, left: Made, right: Made }
+pub spec data Groupings {
+  f: Form,
+  g: Form,
+  h: Form,
+  fg: Composite,
+  gh: Composite,
+  left: Composite,
+  right: Composite,
+}
 
 pub spec fn Groupings.are_composites(self) -> Bool {
   composes(@fg.map, @f, @g, @fg.form)

@@ -3,7 +3,7 @@ part of composition
 
 // The identity that the page shows is true for integers of any size.
 pub proof fn identity_holds(f: Form, g: Form, x: Int, y: Int, z: Int, w: Int) {
-  require are_in_range(f, g)
+  require share_listable_discriminant(f, g)
 
   spec made = compose(f, g)
   claim value_at(made.first, x, y) * value_at(made.second, z, w)
@@ -46,6 +46,6 @@ proof fn congruences_hold(
 }
 
 // A reduced form has 3a² ≤ |D|.
-spec fn is_small(form: Form) -> Bool {
+spec fn has_small_coefficients(form: Form) -> Bool {
   form.a <= 2000 and -2000 <= form.b <= 2000 and form.c <= 4_000_000
 }

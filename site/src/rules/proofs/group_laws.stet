@@ -2,13 +2,14 @@
 // runs.
 import ../classes { is_primitive }
 import ../composition {
-  Composition, are_composable, are_in_range, compose, inverse, is_principal, pairing_of, product,
+  Composition, are_composable, compose, inverse, is_principal, pairing_of, product,
+  share_listable_discriminant,
 }
 import ../equivalence
 import ../form { Form, carries }
 import ../matrix { Matrix }
 import ../reduction { reduce }
-import ./associativity { Groupings, Made, groupings_agree }
+import ./associativity { Composite, Groupings, groupings_agree }
 import ./composites {
   Pairing, composes, composite_moves, mirror_composes, moved_composite, moved_factor, norm,
   second_factor_moves, swapped, swapping_composes, unit, unit_composes,
@@ -25,9 +26,11 @@ pub proof fn only_classes_matter(
   other_f: Form,
   other_g: Form,
 ) {
-  require are_in_range(f, g) and carries(of_f, f, other_f) and carries(of_g, g, other_g)
+  require share_listable_discriminant(f, g)
+    and carries(of_f, f, other_f)
+    and carries(of_g, g, other_g)
 
-  claim are_in_range(other_f, other_g) and product(other_f, other_g) == product(f, g)
+  claim share_listable_discriminant(other_f, other_g) and product(other_f, other_g) == product(f, g)
 
   verdicts.no_equivalence_is_missed(of_f, f, other_f)
   verdicts.no_equivalence_is_missed(of_g, g, other_g)
@@ -44,7 +47,7 @@ pub proof fn product_is_a_member(f: Form, g: Form) {
   claim are_members(product(f, g), g)
 
   product_is_a_composite(f, g)
-  composite_is_primitive(made(compose(f, g)).map, f, g, product(f, g))
+  composite_is_primitive(reduced_composite(compose(f, g)).map, f, g, product(f, g))
 }
 
 pub proof fn product_associates(f: Form, g: Form, h: Form) {
@@ -61,10 +64,10 @@ pub proof fn product_associates(f: Form, g: Form, h: Form) {
     f,
     g,
     h,
-    fg: made(compose(f, g)),
-    gh: made(compose(g, h)),
-    left: made(compose(fg, h)),
-    right: made(compose(f, gh)),
+    fg: reduced_composite(compose(f, g)),
+    gh: reduced_composite(compose(g, h)),
+    left: reduced_composite(compose(fg, h)),
+    right: reduced_composite(compose(f, gh)),
   })
 }
 
@@ -74,8 +77,8 @@ pub proof fn product_commutes(f: Form, g: Form) {
   claim product(f, g) == product(g, f)
 
   product_is_a_composite(g, f)
-  swapping_composes(made(compose(g, f)).map, g, f, product(g, f))
-  composite_is_the_product(swapped(made(compose(g, f)).map), f, g, product(g, f))
+  swapping_composes(reduced_composite(compose(g, f)).map, g, f, product(g, f))
+  composite_is_the_product(swapped(reduced_composite(compose(g, f)).map), f, g, product(g, f))
 }
 
 pub proof fn principal_is_the_identity(f: Form, principal: Form) {
@@ -120,15 +123,15 @@ proof fn composite_is_the_product(map: Pairing, f: Form, g: Form, composite: For
     f,
     g,
     h,
-    fg: made(compose(f, g)),
-    gh: Made { form: g, map: unit(g, h) },
-    left: Made { form: fg, map: unit(fg, h) },
-    right: Made { form: composite, map },
+    fg: reduced_composite(compose(f, g)),
+    gh: Composite { form: g, map: unit(g, h) },
+    left: Composite { form: fg, map: unit(fg, h) },
+    right: Composite { form: composite, map },
   })
 }
 
 pub spec fn principal_of(f: Form) -> Form {
-  require are_in_range(f, f)
+  require share_listable_discriminant(f, f)
   claim is_principal(result) and result.is_reduced() and is_primitive(result)
   claim result.discriminant() == f.discriminant()
 
@@ -137,16 +140,16 @@ pub spec fn principal_of(f: Form) -> Form {
 }
 
 // This is the product, with the page's X and Y carried through F's reduction.
-spec fn made(composition: Composition) -> Made {
+spec fn reduced_composite(composition: Composition) -> Composite {
   end = composition.reduction.end()
   map = pairing_of(composition.big_x, composition.big_y)
-  Made { form: end.form, map: moved_composite(map, end.matrix) }
+  Composite { form: end.form, map: moved_composite(map, end.matrix) }
 }
 
 proof fn product_is_a_composite(f: Form, g: Form) {
-  require are_in_range(f, g) and f.is_reduced() and g.is_reduced()
+  require share_listable_discriminant(f, g) and f.is_reduced() and g.is_reduced()
 
-  claim composes(made(compose(f, g)).map, f, g, product(f, g))
+  claim composes(reduced_composite(compose(f, g)).map, f, g, product(f, g))
 
   composition = compose(f, g)
   prove composition.first == f and composition.second == g

@@ -55,18 +55,21 @@ pub spec fn sum_fits(w: Int, x: Int, y: Int, z: Int) -> Bool {
 pub proof fn entries_are_small(matrix: Matrix, from: Form, to: Form) {
   require carries(matrix, from, to)
 
-  claim is_small(matrix.p) and is_small(matrix.q) and is_small(matrix.r) and is_small(matrix.s)
+  claim is_small_entry(matrix.p)
+    and is_small_entry(matrix.q)
+    and is_small_entry(matrix.r)
+    and is_small_entry(matrix.s)
 
   small_value_has_small_point(from, matrix.p, matrix.r)
   small_value_has_small_point(from, matrix.q, matrix.s)
 }
 
-pub spec fn is_small(n: Int) -> Bool { -2 * max_coefficient <= n <= 2 * max_coefficient }
+pub spec fn is_small_entry(n: Int) -> Bool { -2 * max_coefficient <= n <= 2 * max_coefficient }
 
 pub proof fn small_value_has_small_point(form: Form, x: Int, y: Int) {
   require 1 <= value_at(form, x, y) <= max_coefficient
 
-  claim is_small(x) and is_small(y)
+  claim is_small_entry(x) and is_small_entry(y)
 
   // Complete the square, in each variable.
   (a, b, c) = (form.a, form.b, form.c)
@@ -79,5 +82,5 @@ proof fn term_is_small(outer: Int, value: Int, rest: Int, gap: Int, n: Int) {
   require 1 <= outer <= max_coefficient and 1 <= value <= max_coefficient and gap >= 1
   require 4 * outer * value == rest * rest + gap * n * n
 
-  claim is_small(n)
+  claim is_small_entry(n)
 }
