@@ -11,9 +11,9 @@
   --night: #11132e;
   --chalk: #f6f1e4;
   --gold: #f3c35b;
-  --first: #ff8a70;
-  --second: #6fe3e1;
-  --composite: #a9e065;
+  --color-f: #ff8a70;
+  --color-g: #6fe3e1;
+  --color-composite: #a9e065;
   --ink: var(--chalk);
 }
 
@@ -38,9 +38,9 @@ html, body { background: var(--paper) }
 }
 
 /* Whatever belongs to one of the forms has its color. */
-.form-f { --ink: var(--first) }
-.form-g { --ink: var(--second) }
-.form-F { --ink: var(--composite) }
+.form-f { --ink: var(--color-f) }
+.form-g { --ink: var(--color-g) }
+.form-F { --ink: var(--color-composite) }
 
 /* These are the parts that the side panels share. */
 .examples { display: flex; flex-wrap: wrap; gap: 0.35rem }

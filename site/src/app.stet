@@ -56,7 +56,7 @@ view Page() {
     <tabs.Panel id="topics" class="workspace">
       <div class="panel stack">
         if study.topic is :compose { <ComposeButtons/> }
-        <FormFields name="f" input={study.first_input} on.enter={study.enter_first(value)}/>
+        <FormFields name="f" input={study.f_input} on.enter={study.enter_f(value)}/>
         match study.topic {
           :reduce => <ReducePanel/>
           :compare => <ComparePanel/>

@@ -8,48 +8,44 @@ import ./reduction { Reduction, reduce }
 
 part proofs/composition_steps
 
-pub type Obstacle = other_discriminant | factor_of_first(Int) | factor_of_second(Int) | past_limit
+pub type Obstacle = other_discriminant | factor_of_f(Int) | factor_of_g(Int) | past_limit
 
 // Returns the first reason why these forms can't be composed, if there is one.
-pub fn obstacle(first: Form, second: Form) -> Obstacle? {
-  spec is_shared = first.discriminant() == second.discriminant()
-  claim (result is none) == are_composable(first, second)
+pub fn obstacle(f: Form, g: Form) -> Obstacle? {
+  spec is_shared = f.discriminant() == g.discriminant()
+  claim (result is none) == are_composable(f, g)
   claim (result == :other_discriminant) == not is_shared
-  claim (result == :factor_of_first(common_factor(first)))
-    == (is_shared and not is_primitive(first))
-  claim (result == :factor_of_second(common_factor(second)))
-    == (is_shared and is_primitive(first) and not is_primitive(second))
+  claim (result == :factor_of_f(common_factor(f))) == (is_shared and not is_primitive(f))
+  claim (result == :factor_of_g(common_factor(g)))
+    == (is_shared and is_primitive(f) and not is_primitive(g))
   claim (result == :past_limit)
-    == (is_shared
-      and is_primitive(first)
-      and is_primitive(second)
-      and first.discriminant() < -10_000_000)
+    == (is_shared and is_primitive(f) and is_primitive(g) and f.discriminant() < -10_000_000)
   claim never panics
 
-  if first.discriminant() != second.discriminant() { return :other_discriminant }
-  if common_factor(first) > 1 { return :factor_of_first(common_factor(first)) }
-  if common_factor(second) > 1 { return :factor_of_second(common_factor(second)) }
-  if first.discriminant() < -max_listed { return :past_limit }
+  if f.discriminant() != g.discriminant() { return :other_discriminant }
+  if common_factor(f) > 1 { return :factor_of_f(common_factor(f)) }
+  if common_factor(g) > 1 { return :factor_of_g(common_factor(g)) }
+  if f.discriminant() < -max_listed { return :past_limit }
   none
 }
 
-pub spec fn are_composable(first: Form, second: Form) -> Bool {
-  share_listable_discriminant(first, second) and is_primitive(first) and is_primitive(second)
+pub spec fn are_composable(f: Form, g: Form) -> Bool {
+  share_listable_discriminant(f, g) and is_primitive(f) and is_primitive(g)
 }
 
 // The arithmetic needs only this. It's the group that needs primitive forms.
-pub fn share_listable_discriminant(first: Form, second: Form) -> Bool {
-  first.discriminant() == second.discriminant() and first.discriminant() >= -max_listed
+pub fn share_listable_discriminant(f: Form, g: Form) -> Bool {
+  f.discriminant() == g.discriminant() and f.discriminant() >= -max_listed
 }
 
 // The coefficients of a sum of xz, xw, yz and yw.
 pub data Bilinear { xz: Int, xw: Int, yz: Int, yw: Int }
 
-// Two reduced forms and their composite, with first(x, y) · second(z, w) = composite(X, Y).
+// Two reduced forms and their composite, with f(x, y) · g(z, w) = composite(X, Y).
 // The composite's reduction ends at their product.
 pub data Composition {
-  first: Form,
-  second: Form,
+  f: Form,
+  g: Form,
   m: Int,
   e: Int,
   composite: Form,
@@ -60,85 +56,78 @@ pub data Composition {
 
 pub fn compose(f: Form, g: Form) -> Composition {
   require share_listable_discriminant(f, g)
-  claim result.first == reduce(f).end().form and result.second == reduce(g).end().form
+  claim result.f == reduce(f).end().form and result.g == reduce(g).end().form
   claim result.composite.discriminant() == f.discriminant()
   claim result.reduction.start == result.composite
   claim follows_dirichlet(result)
-  claim composes(
-    pairing_of(result.big_x, result.big_y),
-    result.first,
-    result.second,
-    result.composite,
-  )
+  claim composes(pairing_of(result.big_x, result.big_y), result.f, result.g, result.composite)
   claim terminates
   claim never panics
 
   compose_reduced(reduce(f).end().form, reduce(g).end().form)
 }
 
-fn compose_reduced(first: Form, second: Form) -> Composition {
-  proved require share_listable_discriminant(first, second)
-    and first.is_reduced()
-    and second.is_reduced()
-  claim result.first == first and result.second == second
+fn compose_reduced(f: Form, g: Form) -> Composition {
+  proved require share_listable_discriminant(f, g) and f.is_reduced() and g.is_reduced()
+  claim result.f == f and result.g == g
   claim result.reduction.start == result.composite
-  claim result.composite.discriminant() == first.discriminant()
+  claim result.composite.discriminant() == f.discriminant()
   claim follows_dirichlet(result)
-  claim composes(pairing_of(result.big_x, result.big_y), first, second, result.composite)
+  claim composes(pairing_of(result.big_x, result.big_y), f, g, result.composite)
   claim terminates
   claim never panics
 
-  prove has_small_coefficients(first) and has_small_coefficients(second)
-  prove (first.b + second.b) % 2 == 0
-  m = (first.b + second.b) / 2
-  e = first.a.gcd(second.a).gcd(m)
-  big_y = Bilinear { xz: 0, xw: first.a / e, yz: second.a / e, yw: m / e }
-  prove e * big_y.xw == first.a and e * big_y.yz == second.a and e * big_y.yw == m
-  big_x = fitting_x(first, second, m, e, big_y)
+  prove has_small_coefficients(f) and has_small_coefficients(g)
+  prove (f.b + g.b) % 2 == 0
+  m = (f.b + g.b) / 2
+  e = f.a.gcd(g.a).gcd(m)
+  big_y = Bilinear { xz: 0, xw: f.a / e, yz: g.a / e, yw: m / e }
+  prove e * big_y.xw == f.a and e * big_y.yz == g.a and e * big_y.yw == m
+  big_x = fitting_x(f, g, m, e, big_y)
 
-  (a, b) = (big_y.xw * big_y.yz, second.b - 2 * big_y.yz * big_x.xw)
+  (a, b) = (big_y.xw * big_y.yz, g.b - 2 * big_y.yz * big_x.xw)
   spec c = big_x.xw * big_x.yz - e * big_x.yw
-  prove b * b - 4 * a * c == first.discriminant()
+  prove b * b - 4 * a * c == f.discriminant()
   prove 1 <= a <= 4_000_000
   proof third_is_small(a, b, c)
-  prove (b * b - first.discriminant()) / (4 * a) == c
-  composite = Form { a, b, c: (b * b - first.discriminant()) / (4 * a) }
-  proof congruences_hold(first, second, composite, big_x, big_y)
-  Composition { first, second, m, e, composite, big_x, big_y, reduction: reduce(composite) }
+  prove (b * b - f.discriminant()) / (4 * a) == c
+  composite = Form { a, b, c: (b * b - f.discriminant()) / (4 * a) }
+  proof congruences_hold(f, g, composite, big_x, big_y)
+  Composition { f, g, m, e, composite, big_x, big_y, reduction: reduce(composite) }
 }
 
 // Returns the X that goes with Y, and puts B in the range −A < B ≤ A.
-fn fitting_x(first: Form, second: Form, m: Int, e: Int, big_y: Bilinear) -> Bilinear {
-  proved require first.discriminant() == second.discriminant()
-    and has_small_coefficients(first)
-    and has_small_coefficients(second)
-  proved require 2 * m == first.b + second.b and e == first.a.gcd(second.a).gcd(m)
-  proved require (big_y.xz, e * big_y.xw, e * big_y.yz, e * big_y.yw) == (0, first.a, second.a, m)
-  claim result.xz == e and gives_factors(pairing_of(result, big_y), first, second)
-  claim -big_y.xw * big_y.yz < second.b - 2 * big_y.yz * result.xw <= big_y.xw * big_y.yz
+fn fitting_x(f: Form, g: Form, m: Int, e: Int, big_y: Bilinear) -> Bilinear {
+  proved require f.discriminant() == g.discriminant()
+    and has_small_coefficients(f)
+    and has_small_coefficients(g)
+  proved require 2 * m == f.b + g.b and e == f.a.gcd(g.a).gcd(m)
+  proved require (big_y.xz, e * big_y.xw, e * big_y.yz, e * big_y.yw) == (0, f.a, g.a, m)
+  claim result.xz == e and gives_factors(pairing_of(result, big_y), f, g)
+  claim -big_y.xw * big_y.yz < g.b - 2 * big_y.yz * result.xw <= big_y.xw * big_y.yz
   claim terminates
   claim never panics
 
-  (p, q, r, n) = (big_y.xw, big_y.yz, big_y.yw, first.b - m)
+  (p, q, r, n) = (big_y.xw, big_y.yz, big_y.yw, f.b - m)
   prove 1 <= p <= 2000 and 1 <= q <= 2000 and -2000 <= r <= 2000 and -2000 <= n <= 2000
 
   // The two forms have one discriminant, which says this.
-  prove e * (r * n) == e * (p * first.c - q * second.c)
-  prove r * n == p * first.c - q * second.c
+  prove e * (r * n) == e * (p * f.c - q * g.c)
+  prove r * n == p * f.c - q * g.c
 
   // Weights that make e out of a, a′ and m give one X that fits.
-  (u, v, w) = bezout_of_three(first.a, second.a, m)
+  (u, v, w) = bezout_of_three(f.a, g.a, m)
   prove e * (u * p + v * q + w * r) == e
   prove u * p + v * q + w * r == 1
   prove -5_000_000 <= u <= 5_000_000 and -5_000_000 <= v <= 5_000_000
-  (xw, yz, yw) = (w * second.c - v * n, w * first.c + u * n, -u * second.c - v * first.c)
+  (xw, yz, yw) = (w * g.c - v * n, w * f.c + u * n, -u * g.c - v * f.c)
 
   // These three equations are all that the identity asks of X.
-  prove p * yz - q * xw == n and r * xw - p * yw == second.c and r * yz - q * yw == first.c
+  prove p * yz - q * xw == n and r * xw - p * yw == g.c and r * yz - q * yw == f.c
 
   // Taking kY from X adds 2Ak to B, and just one k brings B into range.
   prove -20_000_000_000 <= xw <= 20_000_000_000
-  k = (p * q - second.b + 2 * q * xw).floor_div(2 * p * q)
+  k = (p * q - g.b + 2 * q * xw).floor_div(2 * p * q)
   prove -100_000_000_000_000 <= k <= 100_000_000_000_000
   Bilinear { xz: e, xw: xw - k * p, yz: yz - k * q, yw: yw - k * r }
 }
@@ -154,22 +143,22 @@ pub spec fn pairing_of(big_x: Bilinear, big_y: Bilinear) -> Pairing {
 
 // This is the definition that the page gives. Every division in it is exact.
 pub spec fn follows_dirichlet(made: Composition) -> Bool {
-  Composition { first, second, m, e, composite, big_x, big_y, .. } = made
-  2 * m == first.b + second.b
-    and e == first.a.gcd(second.a).gcd(m)
-    and composite.a * e * e == first.a * second.a
+  Composition { f, g, m, e, composite, big_x, big_y, .. } = made
+  2 * m == f.b + g.b
+    and e == f.a.gcd(g.a).gcd(m)
+    and composite.a * e * e == f.a * g.a
     and -composite.a < composite.b <= composite.a
-    and meets_congruences(first, second, composite, m, e)
+    and meets_congruences(f, g, composite, m, e)
     and big_x.xz == e
-    and (big_y.xz, e * big_y.xw, e * big_y.yz, e * big_y.yw) == (0, first.a, second.a, m)
+    and (big_y.xz, e * big_y.xw, e * big_y.yz, e * big_y.yw) == (0, f.a, g.a, m)
 }
 
-spec fn meets_congruences(first: Form, second: Form, composite: Form, m: Int, e: Int) -> Bool {
-  require e >= 1 and e <= first.a and e <= second.a
+spec fn meets_congruences(f: Form, g: Form, composite: Form, m: Int, e: Int) -> Bool {
+  require e >= 1 and e <= f.a and e <= g.a
 
-  target = (first.b * second.b + first.discriminant()) / (2 * e)
-  (composite.b - first.b) % (2 * first.a / e) == 0
-    and (composite.b - second.b) % (2 * second.a / e) == 0
+  target = (f.b * g.b + f.discriminant()) / (2 * e)
+  (composite.b - f.b) % (2 * f.a / e) == 0
+    and (composite.b - g.b) % (2 * g.a / e) == 0
     and (m / e * composite.b - target) % (2 * composite.a) == 0
 }
 

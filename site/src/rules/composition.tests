@@ -19,9 +19,9 @@ test "the composites that were worked by hand" {
 
 test "the first obstacle is the one that's given" {
   expect obstacle(form_of(2, 2, 2), form_of(1, 0, 1)) == :other_discriminant
-  expect obstacle(form_of(2, 0, 18), form_of(3, 0, 12)) == :factor_of_first(2)
-  expect obstacle(form_of(1, 0, 9), form_of(3, 0, 3)) == :factor_of_second(3)
-  expect obstacle(form_of(1, 0, 4_000_000), form_of(2000, 0, 2000)) == :factor_of_second(2000)
+  expect obstacle(form_of(2, 0, 18), form_of(3, 0, 12)) == :factor_of_f(2)
+  expect obstacle(form_of(1, 0, 9), form_of(3, 0, 3)) == :factor_of_g(3)
+  expect obstacle(form_of(1, 0, 4_000_000), form_of(2000, 0, 2000)) == :factor_of_g(2000)
   expect obstacle(form_of(1, 1, 2_500_001), form_of(1, 1, 2_500_001)) == :past_limit
   expect obstacle(form_of(1, 0, 2_500_000), form_of(1, 0, 2_500_000)) is none
 }

@@ -8,32 +8,33 @@ import ./reduction { reduce }
 // Mirror images reduce to (a, b, c) and (a, −b, c), so only a determinant of −1 joins them.
 pub type Verdict = equivalent(Matrix) | mirror_images | other_class | other_discriminant
 
-pub fn compare(first: Form, second: Form) -> Verdict {
-  spec f = reduce(first).end().form
-  spec g = reduce(second).end().form
-  claim (result is :equivalent(_)) == (f == g)
-  claim (result is :mirror_images) == (f != g and f.a == g.a and f.b == -g.b and f.c == g.c)
-  claim if result is :equivalent(matrix) { carries(matrix, first, second) }
-  claim (result is :other_discriminant) == (first.discriminant() != second.discriminant())
+pub fn compare(f: Form, g: Form) -> Verdict {
+  spec of_f = reduce(f).end().form
+  spec of_g = reduce(g).end().form
+  claim (result is :equivalent(_)) == (of_f == of_g)
+  claim (result is :mirror_images)
+    == (of_f != of_g and of_f.a == of_g.a and of_f.b == -of_g.b and of_f.c == of_g.c)
+  claim if result is :equivalent(matrix) { carries(matrix, f, g) }
+  claim (result is :other_discriminant) == (f.discriminant() != g.discriminant())
 
-  // The matrix reduces the first form, and then undoes the reduction of the second.
+  // The matrix reduces f, and then undoes the reduction of g.
   claim if result is :equivalent(matrix) {
-    is_product(matrix, reduce(first).end().matrix, reduce(second).end().matrix.inverse())
+    is_product(matrix, reduce(f).end().matrix, reduce(g).end().matrix.inverse())
   }
 
   claim terminates
   claim never panics
 
-  (left, right) = (reduce(first).end(), reduce(second).end())
+  (left, right) = (reduce(f).end(), reduce(g).end())
   if left.form == right.form {
-    proof entries_are_small(left.matrix, first, left.form)
-    proof entries_are_small(right.matrix, second, right.form)
-    proof inverse_carries_back(right.matrix, second, right.form)
-    proof product_carries_on(left.matrix, right.matrix.inverse(), first, left.form, second)
+    proof entries_are_small(left.matrix, f, left.form)
+    proof entries_are_small(right.matrix, g, right.form)
+    proof inverse_carries_back(right.matrix, g, right.form)
+    proof product_carries_on(left.matrix, right.matrix.inverse(), f, left.form, g)
     return :equivalent(left.matrix.times(right.matrix.inverse()))
   }
 
-  if first.discriminant() != second.discriminant() { return :other_discriminant }
+  if f.discriminant() != g.discriminant() { return :other_discriminant }
   if left.form.a == right.form.a and left.form.b == -right.form.b {
     proof discriminant_fixes_c(left.form, right.form)
     :mirror_images

@@ -15,6 +15,6 @@ test "mirror images on the boundary are equivalent" {
 }
 
 test "the matrix turns the first form into the second" (a: Outer, c: Outer) {
-  (first, second) = (thin_form(a, c, false), thin_form(c, a, true))
-  expect compare(first, second) is :equivalent(matrix) and substitutes(matrix, first, second)
+  (f, g) = (thin_form(a, c, false), thin_form(c, a, true))
+  expect compare(f, g) is :equivalent(matrix) and substitutes(matrix, f, g)
 }

@@ -46,7 +46,7 @@ pub fn as_step(change: fn()) {
 }
 
 task keep_up {
-  restart on study.topic, study.first_input, study.second_input, census.typed, @saved
+  restart on study.topic, study.f_input, study.g_input, census.typed, @saved
 
   is_drafted = drafts.keep("{link()}")
   if is_drafted and @recent_saves >= most_prompt_saves { await sleep(500ms) }
@@ -87,12 +87,10 @@ action count_save() {
   @recent_saves -= 1
 }
 
-fn contents() -> (Input<Entry>, Input<Entry>, Text) {
-  (study.first_input, study.second_input, census.text)
-}
+fn contents() -> (Input<Entry>, Input<Entry>, Text) { (study.f_input, study.g_input, census.text) }
 
 fn link() -> Href {
-  (name, f, g) = (study.topic.name, joined(study.first_input), joined(study.second_input))
+  (name, f, g) = (study.topic.name, joined(study.f_input), joined(study.g_input))
   if census.typed is some(:legible(d) | :garbled(d)) {
     "?topic={name}&f={f}&g={g}&d={d}"
   } else {

@@ -64,7 +64,7 @@ fn landmarks_of_routes() -> List<Point> {
 fn composed_roots() -> List<Point> {
   if study.topic is not :compose { return [] }
   made = study.composition else return []
-  [root_of(made.first), root_of(made.second)]
+  [root_of(made.f), root_of(made.g)]
 }
 
 // In a long list a few roots are far above the rest, and showing those would hide all the others.

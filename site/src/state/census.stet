@@ -12,7 +12,7 @@ import ./study
 pub var typed = address.discriminant()
 pub var picked: Form? = none
 
-pub live own_discriminant = study.first?.start.discriminant()
+pub live own_discriminant = study.f?.start.discriminant()
 
 pub live text: Text = match @typed {
   some(:legible(number)) => number
@@ -26,7 +26,7 @@ pub live forms = @discriminant.map(listed => reduced_forms(listed)) else []
 pub live group = class_group(@forms)
 
 // The reduced form of f, if it's one of those listed.
-pub live own_form: Form? = if study.first_reduced is some(form) and @forms.has(form) {
+pub live own_form: Form? = if study.reduced_f is some(form) and @forms.has(form) {
   form
 } else {
   none

@@ -17,20 +17,20 @@ pub table Topic | label: Str {
   census        | "All reduced forms"
 }
 
-pub const opening_form = Form { a: 24, b: -67, c: 47 }
-pub const opening_rival = Form { a: 9, b: 25, c: 18 }
+pub const opening_f = Form { a: 24, b: -67, c: 47 }
+pub const opening_g = Form { a: 9, b: 25, c: 18 }
 
 pub var topic = address.topic()
-pub var first_input = address.input("f", opening_form)
-pub var second_input = address.input("g", opening_rival)
+pub var f_input = address.input("f", opening_f)
+pub var g_input = address.input("g", opening_g)
 
 // Each is none while its entry is wrong, so that no result is ever shown for an earlier form.
-pub live first = fields(@first_input).read().value().map(form => reduce(form))
-pub live second = fields(@second_input).read().value().map(form => reduce(form))
+pub live f = fields(@f_input).read().value().map(form => reduce(form))
+pub live g = fields(@g_input).read().value().map(form => reduce(form))
 
-pub live first_reduced = @first?.end().form
+pub live reduced_f = @f?.end().form
 
-pub live composition: Composition? = match (@first, @second) {
+pub live composition: Composition? = match (@f, @g) {
   (some(f), some(g)) if obstacle(f.start, g.start) is none => compose(f.start, g.start)
   else => none
 }
@@ -38,12 +38,12 @@ pub live composition: Composition? = match (@first, @second) {
 pub live composite = @composition?.reduction
 
 // The reduction that a close-up follows.
-pub live followed = if @topic is :compose { @composite } else { @first }
+pub live followed = if @topic is :compose { @composite } else { @f }
 
 // The reductions whose roots are hopping in the picture.
 pub live on_stage: List<Reduction> = match @topic {
-  :reduce => [@first].filter_map(it => it)
-  :compare => [@first, @second].filter_map(it => it)
+  :reduce => [@f].filter_map(it => it)
+  :compare => [@f, @g].filter_map(it => it)
   :compose => [@composite].filter_map(it => it)
   :census => []
 }
@@ -54,37 +54,37 @@ pub fn open(next: Topic) {
   @topic = next
 }
 
-pub fn enter_first(entry: Entry) {
+pub fn enter_f(entry: Entry) {
   start_over()
   census.enter(none)
-  @first_input = :legible(entry)
+  @f_input = :legible(entry)
 }
 
-pub fn enter_second(entry: Entry) {
+pub fn enter_g(entry: Entry) {
   start_over()
-  @second_input = :legible(entry)
+  @g_input = :legible(entry)
 }
 
 // These three are for clicks, each of which the browser's Back undoes as a whole. A form that's
 // picked from the list opens the tab where it's studied.
-pub fn show_first(form: Form, topic: Topic = :reduce) {
+pub fn show_f(form: Form, topic: Topic = :reduce) {
   address.as_step(() => {
-    enter_first(Entry.showing(form))
+    enter_f(Entry.showing(form))
     open(topic)
   })
 }
 
-pub fn show_second(form: Form, topic: Topic = :compare) {
+pub fn show_g(form: Form, topic: Topic = :compare) {
   address.as_step(() => {
-    enter_second(Entry.showing(form))
+    enter_g(Entry.showing(form))
     open(topic)
   })
 }
 
 pub fn show_both(f: Form, g: Form) {
   address.as_step(() => {
-    enter_first(Entry.showing(f))
-    enter_second(Entry.showing(g))
+    enter_f(Entry.showing(f))
+    enter_g(Entry.showing(g))
   })
 }
 
@@ -93,13 +93,13 @@ pub fn restore() {
   start_over()
   census.restore()
   @topic = address.topic()
-  @first_input = address.input("f", opening_form)
-  @second_input = address.input("g", opening_rival)
+  @f_input = address.input("f", opening_f)
+  @g_input = address.input("g", opening_g)
 }
 
 // Replaces f by a random form of the same class.
 pub fn scramble() {
-  var form = (@first else return).end().form
+  var form = (@f else return).end().form
   for _ in 0..3 {
     k = [-3, -2, 2, 3][Random.below(4)]
     for matrix in [Matrix.flip(), Matrix.shift(k)] {
@@ -108,16 +108,12 @@ pub fn scramble() {
     }
   }
 
-  show_first(form)
+  show_f(form)
 }
 
-pub fn use_product() {
-  show_first((@composite else return).end().form, topic: :compose)
-}
+pub fn use_product() { show_f((@composite else return).end().form, topic: :compose) }
 
-pub fn invert() {
-  show_second(inverse((@first else return).start), topic: :compose)
-}
+pub fn invert() { show_g(inverse((@f else return).start), topic: :compose) }
 
 fn start_over() {
   camera.choose(none)

@@ -26,7 +26,7 @@ pub view CensusPanel() {
     </p>
   }
   <div class="examples" role="group" aria-label="Examples">
-    <button class="small" disabled={study.first is none} on.click={census.show(none)}>
+    <button class="small" disabled={study.f is none} on.click={census.show(none)}>
       "Same as f"
     </button>
     for example in examples {

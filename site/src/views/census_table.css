@@ -3,7 +3,7 @@ button[aria-pressed="true"] { background: var(--primary); color: var(--primary-f
 .coefficient, .order, .genus, .picked { font-size: 1.1rem }
 .notes { display: flex; flex-wrap: wrap; gap: 0.25rem }
 .row.end { --gap: 0.35rem }
-.own { background: var(--first); color: var(--night) }
+.own { background: var(--color-f); color: var(--night) }
 
 /* If the table scrolled sideways, it could hide a minus sign. */
 .card :global(:is(th, td)) { min-width: 0; padding-inline: 0.3rem }

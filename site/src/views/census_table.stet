@@ -87,7 +87,7 @@ view Notes(form: Form) {
 
 view Picked(form: Form) {
   fn study_in(topic: Topic) {
-    if topic is :reduce { study.show_first(form) } else { study.show_second(form, topic: topic) }
+    if topic is :reduce { study.show_f(form) } else { study.show_g(form, topic: topic) }
     answer.bring_into_view()
   }
 

@@ -9,7 +9,7 @@ import ./matrix_box { MatrixBox }
 data Example { key label: Text, f: Form, g: Form }
 
 const examples: List<Example> = [
-  Example { label: "Same class", f: study.opening_form, g: study.opening_rival },
+  Example { label: "Same class", f: study.opening_f, g: study.opening_g },
   Example { label: "Mirror images", f: Form { a: 4, b: 11, c: 9 }, g: Form { a: 4, b: -11, c: 9 } },
   Example { label: "Opposite walls", f: Form { a: 2, b: -2, c: 3 }, g: Form { a: 2, b: 2, c: 3 } },
   Example {
@@ -20,7 +20,7 @@ const examples: List<Example> = [
 ]
 
 pub view ComparePanel() {
-  <FormFields name="g" input={study.second_input} on.enter={study.enter_second(value)}/>
+  <FormFields name="g" input={study.g_input} on.enter={study.enter_g(value)}/>
   <div class="examples" role="group" aria-label="Examples">
     for example in examples {
       <button class="small" on.click={study.show_both(example.f, example.g)}>
@@ -28,21 +28,21 @@ pub view ComparePanel() {
       </button>
     }
   </div>
-  if (study.first, study.second) is (some(first), some(second)) {
-    <Comparison first={first} second={second}/>
+  if (study.f, study.g) is (some(f), some(g)) {
+    <Comparison f={f} g={g}/>
   }
 }
 
-view Comparison(first: Reduction, second: Reduction) {
-  live verdict = compare(first.start, second.start)
+view Comparison(f: Reduction, g: Reduction) {
+  live verdict = compare(f.start, g.start)
 
   <section class="card stack" aria-label="Comparison">
     <h2 id="verdict" aria-live="polite">
       if @verdict is :equivalent(_) { "Equivalent" } else { "Not equivalent" }
     </h2>
     <dl class="facts">
-      <Outcome name="f" reduced={first.end().form}/>
-      <Outcome name="g" reduced={second.end().form}/>
+      <Outcome name="f" reduced={f.end().form}/>
+      <Outcome name="g" reduced={g.end().form}/>
       if @verdict is :equivalent(matrix) {
         <dt>"From f to g"</dt>
         <dd id="matrix">

@@ -9,7 +9,7 @@ import ./identity { Identity }
 data Example { key label: Text, f: Form, g: Form }
 
 const examples: List<Example> = [
-  Example { label: "A square", f: study.opening_form, g: study.opening_rival },
+  Example { label: "A square", f: study.opening_f, g: study.opening_g },
   Example { label: "Cyclic −56", f: Form { a: 3, b: 2, c: 5 }, g: Form { a: 3, b: 2, c: 5 } },
   Example { label: "Not cyclic −84", f: Form { a: 2, b: 2, c: 11 }, g: Form { a: 3, b: 0, c: 7 } },
   Example {
@@ -25,12 +25,12 @@ pub view ComposeButtons() {
     <button disabled={study.composite is none} on.click={study.use_product()}>
       "Use product as f"
     </button>
-    <button disabled={study.first is none} on.click={study.invert()}>"Inverse of f"</button>
+    <button disabled={study.f is none} on.click={study.invert()}>"Inverse of f"</button>
   </div>
 }
 
 pub view ComposePanel() {
-  <FormFields name="g" input={study.second_input} on.enter={study.enter_second(value)}/>
+  <FormFields name="g" input={study.g_input} on.enter={study.enter_g(value)}/>
   <div class="examples" role="group" aria-label="Examples">
     for example in examples {
       <button class="small" on.click={study.show_both(example.f, example.g)}>
@@ -38,7 +38,7 @@ pub view ComposePanel() {
       </button>
     }
   </div>
-  if (study.first, study.second) is (some(f), some(g)) and obstacle(f.start, g.start) is some(why) {
+  if (study.f, study.g) is (some(f), some(g)) and obstacle(f.start, g.start) is some(why) {
     <p class="alert warning" role="alert">{objection(why, f.start, g.start)}</p>
   }
   if study.composition is some(made) {
@@ -53,8 +53,8 @@ view Product(made: Composition) {
   <section class="card stack" aria-label="Product">
     <h2 id="product" aria-live="polite">"Product {notation.triple(product)}"</h2>
     <dl class="facts">
-      <Member label="f reduces to" form={made.first}/>
-      <Member label="g reduces to" form={made.second}/>
+      <Member label="f reduces to" form={made.f}/>
+      <Member label="g reduces to" form={made.g}/>
       <dt>"Composite F"</dt>
       <dd id="composite">{notation.triple(made.composite)}</dd>
       <Member label="F reduces to" form={product}/>
@@ -75,8 +75,8 @@ fn objection(why: Obstacle, f: Form, g: Form) -> Text {
   match why {
     :other_discriminant =>
       "The discriminants, {of_f} and {of_g}, differ. Only forms of one discriminant are composed."
-    :factor_of_first(factor) => not_primitive("f", factor)
-    :factor_of_second(factor) => not_primitive("g", factor)
+    :factor_of_f(factor) => not_primitive("f", factor)
+    :factor_of_g(factor) => not_primitive("g", factor)
     :past_limit => "D = {of_f} is past the limit. This page composes forms only down to "
       + "D = −{max_listed.with_commas()}."
   }

@@ -7,8 +7,8 @@ pub view Identity(made: Composition) {
     <h2>"Why F is the composite"</h2>
     <p>"For all x, y, z and w, the two reduced forms multiply to make F:"</p>
     <p id="identity" class="remark math">
-      <span>"({polynomial(made.first)})"</span>
-      <span>"({polynomial(made.second, x: "z", y: "w")})"</span>
+      <span>"({polynomial(made.f)})"</span>
+      <span>"({polynomial(made.g, x: "z", y: "w")})"</span>
       " "
       <span>"= {polynomial(made.composite, x: "X", y: "Y")}"</span>
     </p>

@@ -7,7 +7,7 @@ import ./current_step { CurrentStep }
 data Example { key label: Text, form: Form }
 
 const examples: List<Example> = [
-  Example { label: "Five hops", form: study.opening_form },
+  Example { label: "Five hops", form: study.opening_f },
   Example { label: "On the wall", form: Form { a: 2, b: -2, c: 3 } },
   Example { label: "On the arc", form: Form { a: 2, b: -1, c: 2 } },
   Example { label: "x² + y² in disguise", form: Form { a: 29, b: 24, c: 5 } },
@@ -17,11 +17,11 @@ const examples: List<Example> = [
 pub view ReducePanel() {
   <div class="examples" role="group" aria-label="Examples">
     for example in examples {
-      <button class="small" on.click={study.show_first(example.form)}>{example.label}</button>
+      <button class="small" on.click={study.show_f(example.form)}>{example.label}</button>
     }
-    <button class="small" disabled={study.first is none} on.click={study.scramble()}>
+    <button class="small" disabled={study.f is none} on.click={study.scramble()}>
       <Icon name={icons.shuffle}/> "Scramble f"
     </button>
   </div>
-  if study.first is some(reduction) { <CurrentStep name="f" reduction={reduction}/> }
+  if study.f is some(reduction) { <CurrentStep name="f" reduction={reduction}/> }
 }

@@ -19,8 +19,8 @@ pub view Routes(f: Reduction?, g: Reduction? = none) {
 // The hops of a composite's root, among the roots of the two forms that made it.
 pub view CompositeRoute(made: Composition) {
   live marks = [
-    Mark { name: "f", point: root_of(made.first), form: none },
-    Mark { name: "g", point: root_of(made.second), form: none },
+    Mark { name: "f", point: root_of(made.f), form: none },
+    Mark { name: "g", point: root_of(made.g), form: none },
     mark_of("F", made.reduction),
   ]
 

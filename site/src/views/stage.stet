@@ -12,26 +12,26 @@ import ./transport { Transport }
 pub view ReduceStage() {
   <Plane
     label="The route of f's root through the tiled upper half-plane"
-    reduced={study.first_reduced}
-    on.pick={study.show_first(value)}
+    reduced={study.reduced_f}
+    on.pick={study.show_f(value)}
   >
-    <Routes f={study.first}/>
+    <Routes f={study.f}/>
   </Plane>
   <Transport/>
-  if study.first is some(reduction) { <Chain name="f" reduction={reduction}/> }
+  if study.f is some(reduction) { <Chain name="f" reduction={reduction}/> }
 }
 
 pub view CompareStage() {
   <Plane
     label="The routes of both roots through the tiled upper half-plane"
-    reduced={study.first_reduced}
-    on.pick={study.show_second(value)}
+    reduced={study.reduced_f}
+    on.pick={study.show_g(value)}
   >
-    <Routes f={study.first} g={study.second}/>
+    <Routes f={study.f} g={study.g}/>
   </Plane>
   <Transport/>
-  if study.first is some(reduction) { <Chain name="f" reduction={reduction}/> }
-  if study.second is some(reduction) { <Chain name="g" reduction={reduction}/> }
+  if study.f is some(reduction) { <Chain name="f" reduction={reduction}/> }
+  if study.g is some(reduction) { <Chain name="g" reduction={reduction}/> }
 }
 
 pub view ComposeStage() {

@@ -6,11 +6,11 @@ pub proof fn identity_holds(f: Form, g: Form, x: Int, y: Int, z: Int, w: Int) {
   require share_listable_discriminant(f, g)
 
   spec made = compose(f, g)
-  claim value_at(made.first, x, y) * value_at(made.second, z, w)
+  claim value_at(made.f, x, y) * value_at(made.g, z, w)
     == value_at(made.composite, made.big_x.at(x, y, z, w), made.big_y.at(x, y, z, w))
 
   map = pairing_of(made.big_x, made.big_y)
-  values_multiply(map, made.first, made.second, made.composite, Pair { x, y }, Pair { x: z, y: w })
+  values_multiply(map, made.f, made.g, made.composite, Pair { x, y }, Pair { x: z, y: w })
 }
 
 pub spec fn Bilinear.at(self, x: Int, y: Int, z: Int, w: Int) -> Int {
@@ -24,25 +24,18 @@ proof fn third_is_small(a: Int, b: Int, c: Int) {
 }
 
 // The other three coefficients of X are the quotients in the three congruences.
-proof fn congruences_hold(
-  first: Form,
-  second: Form,
-  composite: Form,
-  big_x: Bilinear,
-  big_y: Bilinear,
-) {
-  require composes(pairing_of(big_x, big_y), first, second, composite) and big_y.xz == 0
+proof fn congruences_hold(f: Form, g: Form, composite: Form, big_x: Bilinear, big_y: Bilinear) {
+  require composes(pairing_of(big_x, big_y), f, g, composite) and big_y.xz == 0
   require big_x.xz >= 1 and big_y.xw >= 1 and big_y.yz >= 1
 
-  claim meets_congruences(first, second, composite, big_x.xz * big_y.yw, big_x.xz)
+  claim meets_congruences(f, g, composite, big_x.xz * big_y.yw, big_x.xz)
 
   (e, p, q, r) = (big_x.xz, big_y.xw, big_y.yz, big_y.yw)
-  prove 2 * first.a / e == 2 * p and 2 * second.a / e == 2 * q and e * r / e == r
-  prove composite.b - first.b == -big_x.yz * (2 * p)
-    and composite.b - second.b == -big_x.xw * (2 * q)
+  prove 2 * f.a / e == 2 * p and 2 * g.a / e == 2 * q and e * r / e == r
+  prove composite.b - f.b == -big_x.yz * (2 * p) and composite.b - g.b == -big_x.xw * (2 * q)
   target = r * composite.b + big_x.yw * (2 * composite.a)
-  prove first.b * second.b + first.discriminant() == target * (2 * e)
-  prove (first.b * second.b + first.discriminant()) / (2 * e) == target
+  prove f.b * g.b + f.discriminant() == target * (2 * e)
+  prove (f.b * g.b + f.discriminant()) / (2 * e) == target
 }
 
 // A reduced form has 3a² ≤ |D|.

@@ -152,7 +152,7 @@ proof fn product_is_a_composite(f: Form, g: Form) {
   claim composes(reduced_composite(compose(f, g)).map, f, g, product(f, g))
 
   composition = compose(f, g)
-  prove composition.first == f and composition.second == g
+  prove composition.f == f and composition.g == g
   map = pairing_of(composition.big_x, composition.big_y)
   end = composition.reduction.end()
   composite_moves(map, f, g, composition.composite, end.matrix, end.form)
