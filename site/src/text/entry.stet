@@ -101,38 +101,28 @@ pub proof fn decimal_reads_back(n: Int) {
 
   text = "{n}"
   prove every byte in text.bytes { byte == '-' or byte.is_digit() }
-  ascii_has_no_printed_minus(text.bytes)
+  ascii_has_no_other_minus_sign(text.bytes)
 }
 
-// The page prints this minus, so it comes with any figure that's copied from there. If it were
-// dropped, the page would study the mirror image of the form that was meant.
-pub proof fn printed_minus_reads_back(n: Int) {
+// The page prints the first of these signs, so it comes with any figure that's copied from there,
+// and a paper often prints the second, an en dash. If either were dropped, the page would study the
+// mirror image of the form that was meant.
+pub proof fn other_minus_signs_read_back(n: Int) {
   require 1 <= n <= Int.max_value()
 
   claim whole_number("−{n}") == -n
-
-  text = "{n}"
-  prove every byte in text.bytes { byte.is_digit() }
-  ascii_has_no_printed_minus(text.bytes)
-  decimal_reads_back(-n)
-}
-
-// A paper often prints its minus as an en dash.
-pub proof fn en_dash_reads_back(n: Int) {
-  require 1 <= n <= Int.max_value()
-
   claim whole_number("–{n}") == -n
 
   text = "{n}"
   prove every byte in text.bytes { byte.is_digit() }
-  ascii_has_no_printed_minus(text.bytes)
+  ascii_has_no_other_minus_sign(text.bytes)
   decimal_reads_back(-n)
 }
 
-proof fn ascii_has_no_printed_minus(bytes: [u8]) {
+proof fn ascii_has_no_other_minus_sign(bytes: [u8]) {
   require every byte in bytes { byte < 128 }
 
   claim bytes.replace("−", "-") == bytes and bytes.replace("–", "-") == bytes
 
-  if bytes.size > 0 { ascii_has_no_printed_minus(bytes[1..]) }
+  if bytes.size > 0 { ascii_has_no_other_minus_sign(bytes[1..]) }
 }
