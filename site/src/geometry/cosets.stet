@@ -24,7 +24,6 @@ proof fn coset_names_parities(first: Tile, second: Tile) {
   claim (first.coset() == second.coset()) == (parities(first.matrix) == parities(second.matrix))
 
   determinant_is_odd(first.matrix)
-  determinant_is_odd(second.matrix)
 }
 
 proof fn determinant_is_odd(matrix: Matrix) {

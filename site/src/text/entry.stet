@@ -99,9 +99,7 @@ pub proof fn decimal_reads_back(n: Int) {
 
   claim whole_number("{n}") == n
 
-  text = "{n}"
-  prove every byte in text.bytes { byte == '-' or byte.is_digit() }
-  ascii_has_no_other_minus_sign(text.bytes)
+  ascii_has_no_other_minus_sign("{n}".bytes)
 }
 
 // The page prints the first of these signs, so it comes with any figure that's copied from there,

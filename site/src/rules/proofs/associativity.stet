@@ -107,8 +107,10 @@ proof fn matrix_joins_groupings(both: Groupings, u: Pair, v: Pair, w: Pair) {
   action_moves_on(both, k, v.y, x_axis(), x_axis(), acted(h, j, u.y, w))
   scales_come_out(both, 2 * f.a, 2 * g.a, u, v, w)
 
-  // So both groupings are given by their values with u and v held at (1, 0).
+  // So the left grouping is given by its values with u and v held at (1, 0).
   prove both.by_left(x_axis(), x_axis(), moved) == scaled(4 * d, both.by_left(u, v, w))
+
+  // So is the right one, at the same place, which is why one matrix joins them everywhere.
   prove both.by_right(x_axis(), x_axis(), moved) == scaled(4 * d, both.by_right(u, v, w))
 
   undoing_works(both, moved)
