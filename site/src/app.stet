@@ -4,7 +4,8 @@ import widgets/tabs
 
 import ./state/playback
 import ./state/presses
-import ./state/study { Topic }
+import ./state/study
+import ./text/topic { Topic }
 import ./views/census_panel { CensusPanel }
 import ./views/compare_panel { ComparePanel }
 import ./views/compose_panel { ComposeButtons, ComposePanel }

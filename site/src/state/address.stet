@@ -2,14 +2,12 @@
 // brings it back.
 import browser
 import router
-import web
 
-import ../rules/form { Form }
 import ../text/entry { Entry }
-import ../text/link { Input, joined, lone_field, parted }
+import ../text/link { Input, Link }
 import ./census
 import ./drafts
-import ./study { Topic }
+import ./study
 
 // The router allows some fifty changes of address in ten seconds, and then puts them off and merges
 // them. A step mustn't wait, so past this many it's the typing that does, in a draft.
@@ -18,20 +16,7 @@ const most_prompt_saves = 16
 var recent_saves = 0
 var saved: Href? = none  // This is the address that the router was last given.
 
-// A link's numbers go into the fields as they are, where they're checked as if they'd been typed.
-pub fn input(name: Str, usual: Form) -> Input<Entry> {
-  word = query(name) else return :legible(Entry.showing(usual))
-  parted(word)
-}
-
-pub fn topic() -> Topic { Topic.from_name(query("topic") else "") else :reduce }
-
-pub fn discriminant() -> Input<Text>? { lone_field(try query("d")) }
-
-fn query(name: Str) -> Text? {
-  draft = drafts.current() else return router.query(name)
-  web.query_pairs(draft).first_where(pair => pair.0 == name)?.1
-}
+pub fn current() -> Link { Link.read(drafts.current() else router.url) }
 
 // Makes a change that the browser's Back undoes. One that leaves the fields alone adds no step.
 pub fn as_step(change: fn()) {
@@ -46,7 +31,7 @@ pub fn as_step(change: fn()) {
 }
 
 task keep_up {
-  restart on study.topic, study.f_input, study.g_input, census.typed, @saved
+  restart on study.inputs, @saved
 
   is_drafted = drafts.keep("{link()}")
   if is_drafted and @recent_saves >= most_prompt_saves { await sleep(500ms) }
@@ -61,7 +46,7 @@ task follow_history {
   loop {
     await Window.wait_for(["popstate"])
     @saved = none
-    study.restore()
+    study.restore(current())
   }
 }
 
@@ -89,11 +74,4 @@ action count_save() {
 
 fn contents() -> (Input<Entry>, Input<Entry>, Text) { (study.f_input, study.g_input, census.text) }
 
-fn link() -> Href {
-  (name, f, g) = (study.topic.name, joined(study.f_input), joined(study.g_input))
-  if census.typed is some(:legible(d) | :garbled(d)) {
-    "?topic={name}&f={f}&g={g}&d={d}"
-  } else {
-    "?topic={name}&f={f}&g={g}"
-  }
-}
+fn link() -> Href { study.inputs.href() }

@@ -2,10 +2,11 @@
 import ../geometry/point { Point, root_of }
 import ../geometry/route { landmarks }
 import ../geometry/viewport { Frame, Viewport }
+import ../text/topic { Topic }
 import ./census
 import ./motion
 import ./playback
-import ./study { Topic }
+import ./study
 
 pub type Framing = whole | close_up | by_hand(Point)
 

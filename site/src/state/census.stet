@@ -3,15 +3,13 @@ import ../rules/class_group { class_group }
 import ../rules/classes { reduced_forms }
 import ../rules/form { Form }
 import ../text/entry { read_discriminant }
-import ../text/link { Input }
-import ./address
 import ./camera
 import ./study
 
-// The discriminant is f's until someone types another.
-pub var typed = address.discriminant()
 pub var picked: Form? = none
 
+// The discriminant is f's until someone types another.
+pub live typed = study.inputs.discriminant
 pub live own_discriminant = study.f?.start.discriminant()
 
 pub live text: Text = match @typed {
@@ -32,19 +30,10 @@ pub live own_form: Form? = if study.reduced_f is some(form) and @forms.has(form)
   none
 }
 
-// With none, the list goes back to f's discriminant.
-pub fn enter(next: Text?) {
-  camera.choose(none)
-  (@typed, @picked) = (next.map(number => Input.legible(number)), none)
-}
-
-// This is `enter` for a click, which the browser's Back undoes.
-pub fn show(next: Text?) { address.as_step(() => enter(next)) }
-
-pub fn restore() { (@typed, @picked) = (address.discriminant(), none) }
-
 // Picking the same form again lets it go.
 pub fn pick(form: Form) {
   camera.choose(none)
   @picked = if @picked == form { none } else { form }
 }
+
+pub fn unpick() { @picked = none }

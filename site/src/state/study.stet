@@ -4,25 +4,19 @@ import ../rules/form { Form }
 import ../rules/matrix { Matrix }
 import ../rules/reduction { Reduction, reduce }
 import ../text/entry { Entry }
-import ../text/link { fields }
+import ../text/link { Input, Link, fields }
+import ../text/topic { Topic }
 import ./address
 import ./camera
 import ./census
 import ./playback
 
-pub table Topic | label: Str {
-  reduce        | "Reduce"
-  compare       | "Compare"
-  compose       | "Compose"
-  census        | "All reduced forms"
-}
+// The tab and all the fields, which are just what a link holds.
+pub var inputs = address.current()
 
-pub const opening_f = Form { a: 24, b: -67, c: 47 }
-pub const opening_g = Form { a: 9, b: 25, c: 18 }
-
-pub var topic = address.topic()
-pub var f_input = address.input("f", opening_f)
-pub var g_input = address.input("g", opening_g)
+pub live topic = @inputs.topic
+pub live f_input = @inputs.f
+pub live g_input = @inputs.g
 
 // Each is none while its entry is wrong, so that no result is ever shown for an earlier form.
 pub live f = fields(@f_input).read().value().map(form => reduce(form))
@@ -51,21 +45,28 @@ pub live on_stage: List<Reduction> = match @topic {
 pub fn open(next: Topic) {
   if next == @topic { return }
   start_over()
-  @topic = next
+  @inputs.topic = next
 }
 
 pub fn enter_f(entry: Entry) {
   start_over()
-  census.enter(none)
-  @f_input = :legible(entry)
+  enter_discriminant(none)
+  @inputs.f = :legible(entry)
 }
 
 pub fn enter_g(entry: Entry) {
   start_over()
-  @g_input = :legible(entry)
+  @inputs.g = :legible(entry)
 }
 
-// These three are for clicks, each of which the browser's Back undoes as a whole. A form that's
+// With none, the list goes back to f's discriminant.
+pub fn enter_discriminant(text: Text?) {
+  camera.choose(none)
+  census.unpick()
+  @inputs.discriminant = text.map(number => Input.legible(number))
+}
+
+// These four are for clicks, each of which the browser's Back undoes as a whole. A form that's
 // picked from the list opens the tab where it's studied.
 pub fn show_f(form: Form, topic: Topic = :reduce) {
   address.as_step(() => {
@@ -88,13 +89,12 @@ pub fn show_both(f: Form, g: Form) {
   })
 }
 
-// Takes up whatever the address now holds.
-pub fn restore() {
+pub fn show_discriminant(text: Text?) { address.as_step(() => enter_discriminant(text)) }
+
+pub fn restore(link: Link) {
   start_over()
-  census.restore()
-  @topic = address.topic()
-  @f_input = address.input("f", opening_f)
-  @g_input = address.input("g", opening_g)
+  census.unpick()
+  @inputs = link
 }
 
 // Replaces f by a random form of the same class.

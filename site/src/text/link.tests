@@ -19,3 +19,19 @@ test "text that looks like a separator or an escape reads back" {
   typed = Entry { a: field, b: field, c: field }
   expect parted(joined(:legible(typed))) == :legible(typed)
 }
+
+test "a link with no parts has the opening forms, and no discriminant" {
+  expect "{Link.read("/").href()}" == "?topic=reduce&f=24_-67_47&g=9_25_18"
+}
+
+test "a whole link reads back, whatever marks its fields hold" {
+  marks = each("", "-47", "a&g=1", "+ #?", "%26_", "−௧")
+  link = Link {
+    topic: Topic.all[each(0..4)],
+    f: :legible(Entry { a: marks, b: "1", c: "2" }),
+    g: :garbled("7"),
+    discriminant: if each(true, false) { some(Input.legible(Text(marks))) } else { none },
+  }
+
+  expect Link.read("{link.href()}") == link
+}

@@ -13,7 +13,7 @@ pub view CensusPanel() {
       aria-label="Discriminant"
       autocomplete="off"
       value={census.text}
-      on.input={census.enter(value)}
+      on.input={study.enter_discriminant(value)}
     />
   </label>
   if census.reading is :invalid(problem) {
@@ -26,11 +26,13 @@ pub view CensusPanel() {
     </p>
   }
   <div class="examples" role="group" aria-label="Examples">
-    <button class="small" disabled={study.f is none} on.click={census.show(none)}>
+    <button class="small" disabled={study.f is none} on.click={study.show_discriminant(none)}>
       "Same as f"
     </button>
     for example in examples {
-      <button class="small" on.click={census.show("{example}")}>{notation.integer(example)}</button>
+      <button class="small" on.click={study.show_discriminant("{example}")}>
+        {notation.integer(example)}
+      </button>
     }
   </div>
   if census.discriminant is some(discriminant) { <Summary discriminant={discriminant}/> }

@@ -5,8 +5,9 @@ import ../rules/class_group { ClassGroup }
 import ../rules/classes { common_factor }
 import ../rules/form { Form }
 import ../state/census
-import ../state/study { Topic }
+import ../state/study
 import ../text/notation
+import ../text/topic { Topic }
 import ./answer
 
 const page_size = 10

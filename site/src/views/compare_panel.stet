@@ -2,6 +2,7 @@ import ../rules/equivalence { Verdict, compare }
 import ../rules/form { Form }
 import ../rules/reduction { Reduction }
 import ../state/study
+import ../text/link { opening_f, opening_g }
 import ../text/notation
 import ./form_fields { FormFields }
 import ./matrix_box { MatrixBox }
@@ -9,7 +10,7 @@ import ./matrix_box { MatrixBox }
 data Example { key label: Text, f: Form, g: Form }
 
 const examples: List<Example> = [
-  Example { label: "Same class", f: study.opening_f, g: study.opening_g },
+  Example { label: "Same class", f: opening_f, g: opening_g },
   Example { label: "Mirror images", f: Form { a: 4, b: 11, c: 9 }, g: Form { a: 4, b: -11, c: 9 } },
   Example { label: "Opposite walls", f: Form { a: 2, b: -2, c: 3 }, g: Form { a: 2, b: 2, c: 3 } },
   Example {

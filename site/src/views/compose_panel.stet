@@ -2,6 +2,7 @@ import ../rules/classes { max_listed }
 import ../rules/composition { Composition, Obstacle, obstacle, order }
 import ../rules/form { Form }
 import ../state/study
+import ../text/link { opening_f, opening_g }
 import ../text/notation
 import ./form_fields { FormFields }
 import ./identity { Identity }
@@ -9,7 +10,7 @@ import ./identity { Identity }
 data Example { key label: Text, f: Form, g: Form }
 
 const examples: List<Example> = [
-  Example { label: "A square", f: study.opening_f, g: study.opening_g },
+  Example { label: "A square", f: opening_f, g: opening_g },
   Example { label: "Cyclic −56", f: Form { a: 3, b: 2, c: 5 }, g: Form { a: 3, b: 2, c: 5 } },
   Example { label: "Not cyclic −84", f: Form { a: 2, b: 2, c: 11 }, g: Form { a: 3, b: 0, c: 7 } },
   Example {

@@ -2,12 +2,13 @@ import icons { Icon }
 
 import ../rules/form { Form }
 import ../state/study
+import ../text/link { opening_f }
 import ./current_step { CurrentStep }
 
 data Example { key label: Text, form: Form }
 
 const examples: List<Example> = [
-  Example { label: "Five hops", form: study.opening_f },
+  Example { label: "Five hops", form: opening_f },
   Example { label: "On the wall", form: Form { a: 2, b: -2, c: 3 } },
   Example { label: "On the arc", form: Form { a: 2, b: -1, c: 2 } },
   Example { label: "x² + y² in disguise", form: Form { a: 29, b: 24, c: 5 } },
