@@ -151,6 +151,20 @@ test "two steps that have the same address each keep their own typing" {
   expect fields_of(tab, "f") == ["5", "11", "9"]
 }
 
+test "a step's address catches up with its typing, even if Forward to it changes no field" {
+  set_time_limit(120s)
+  tab = open("/?f={long_number}_-2_3")
+  tab.click("On the wall")
+  tab.type("a of f", long_number)
+  caught_up = "/?topic=reduce&f={long_number}_-2_3&g=9_25_18"
+  expect tab.address() != caught_up
+  tab.back()
+  wait(1s)
+  tab.forward()
+  wait(1s)
+  expect tab.address() == caught_up
+}
+
 test "a link opens as it was given, even straight after typing, and Back still has the typing" {
   set_time_limit(120s)
   tab = open("/?f=2_1_3")

@@ -1,11 +1,8 @@
-// Keeps what is being studied in the page's address, so that a reload, a link or the browser's Back
-// brings it back.
-import browser
+// Keeps the page's address up with the tab and the fields, so that a reload or a link brings them
+// back.
 import router
 
-import ../text/entry { Entry }
-import ../text/link { Input, Link }
-import ./census
+import ../text/link { Link }
 import ./drafts
 import ./study
 
@@ -14,53 +11,40 @@ import ./study
 const most_prompt_saves = 16
 
 var recent_saves = 0
-var saved: Href? = none  // This is the address that the router was last given.
 
+// This is the address that the router was last given, so that no save is spent on it again.
+var saved: Href? = none
+
+// Where there's a draft, it's at least as new as the address.
 pub fn current() -> Link { Link.read(drafts.current() else router.url) }
 
-// Makes a change that the browser's Back undoes. One that leaves the fields alone adds no step.
-pub fn as_step(change: fn()) {
-  (departure, before) = (link(), contents())
-  change()
-  if contents() == before { return }
+// Adds an entry to the browser's history. `keep_up` may not have saved the last key in the old one.
+pub fn step(from: Link, to: Link) {
+  save(from)
+  router.step(to.href())
+  @saved = to.href()
+}
 
-  // `keep_up` may not have run since the last key.
-  save(departure)
-  router.step(link())
-  @saved = link()
+// Call this after Back or Forward. That entry's address may be behind its draft, so it has to be
+// saved again, even if no field has changed.
+pub fn save_afresh() {
+  @saved = none
+  keep_up.restart()
 }
 
 task keep_up {
-  restart on study.inputs, @saved
+  restart on study.inputs
 
-  is_drafted = drafts.keep("{link()}")
+  is_drafted = drafts.keep()
   if is_drafted and @recent_saves >= most_prompt_saves { await sleep(500ms) }
-  save(link())
+  save(study.inputs)
 }
 
-task follow_history {
-  if drafts.are_supported() {
-    window.navigation.on_currententrychange(event => move_draft(event))
-  }
-
-  loop {
-    await Window.wait_for(["popstate"])
-    @saved = none
-    study.restore(current())
-  }
-}
-
-// The router may take a step late, and the draft then belongs to the new entry.
-fn move_draft(event: NavigationCurrentEntryChangeEvent) {
-  if event.navigation_type is not some(:push | :replace) { return }
-  drafts.discard(event.from)
-  drafts.keep("{link()}")
-}
-
-fn save(to: Href) {
-  if @saved == to { return }
-  router.replace(to)
-  @saved = to
+fn save(link: Link) {
+  href = link.href()
+  if @saved == href { return }
+  router.replace(href)
+  @saved = href
   count_save()
 }
 
@@ -71,7 +55,3 @@ action count_save() {
   await sleep(10s)
   @recent_saves -= 1
 }
-
-fn contents() -> (Input<Entry>, Input<Entry>, Text) { (study.f_input, study.g_input, census.text) }
-
-fn link() -> Href { study.inputs.href() }

@@ -4,10 +4,12 @@ import browser
 import page { Storage }
 import router
 
-// Returns false if this browser can't keep it.
-pub fn keep(link: Str) -> ignorable Bool {
+import ./study
+
+// Keeps the link as it is now. Returns false if this browser can't.
+pub fn keep() -> ignorable Bool {
   entry = current_entry() else return false
-  Storage.set(:session, key_of(entry), link)
+  Storage.set(:session, key_of(entry), "{study.inputs.href()}")
 }
 
 pub fn current() -> Text? {
@@ -19,9 +21,20 @@ pub fn current() -> Text? {
   Storage.get(:session, key_of(entry))
 }
 
-pub fn discard(entry: NavigationHistoryEntry) { _ = Storage.set(:session, key_of(entry), none) }
+task follow_entries {
+  if are_supported() {
+    window.navigation.on_currententrychange(event => move_draft(event))
+  }
+}
 
-pub fn are_supported() -> Bool { window.supports("navigation") }
+// The router may take a step late, and the draft then belongs to the new entry.
+fn move_draft(event: NavigationCurrentEntryChangeEvent) {
+  if event.navigation_type is not some(:push | :replace) { return }
+  _ = Storage.set(:session, key_of(event.from), none)
+  keep()
+}
+
+fn are_supported() -> Bool { window.supports("navigation") }
 
 fn current_entry() -> NavigationHistoryEntry? {
   if are_supported() { window.navigation.current_entry } else { none }

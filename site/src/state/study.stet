@@ -9,6 +9,7 @@ import ../text/topic { Topic }
 import ./address
 import ./camera
 import ./census
+import ./history
 import ./playback
 
 // The tab and all the fields, which are just what a link holds.
@@ -69,27 +70,27 @@ pub fn enter_discriminant(text: Text?) {
 // These four are for clicks, each of which the browser's Back undoes as a whole. A form that's
 // picked from the list opens the tab where it's studied.
 pub fn show_f(form: Form, topic: Topic = :reduce) {
-  address.as_step(() => {
+  history.as_step(() => {
     enter_f(Entry.showing(form))
     open(topic)
   })
 }
 
 pub fn show_g(form: Form, topic: Topic = :compare) {
-  address.as_step(() => {
+  history.as_step(() => {
     enter_g(Entry.showing(form))
     open(topic)
   })
 }
 
 pub fn show_both(f: Form, g: Form) {
-  address.as_step(() => {
+  history.as_step(() => {
     enter_f(Entry.showing(f))
     enter_g(Entry.showing(g))
   })
 }
 
-pub fn show_discriminant(text: Text?) { address.as_step(() => enter_discriminant(text)) }
+pub fn show_discriminant(text: Text?) { history.as_step(() => enter_discriminant(text)) }
 
 pub fn restore(link: Link) {
   start_over()
