@@ -3,6 +3,7 @@ import ../state/census
 import ../state/study
 import ../text/notation
 import ./copy_list { CopyList }
+import ./refusal { Refusal }
 
 const examples = [-3, -36, -163, -479, -999_479]
 
@@ -17,13 +18,8 @@ pub view CensusPanel() {
     />
   </label>
   if census.reading is :invalid(problem) {
-    <p class="alert warning" role="alert">
-      if census.typed is some(:garbled(_)) {
-        "The discriminant in this link couldn't be read. Enter it again."
-      } else {
-        {problem}
-      }
-    </p>
+    is_garbled = census.typed is some(:garbled(_))
+    <Refusal subject="discriminant" problem={problem} is_garbled={is_garbled}/>
   }
   <div class="examples" role="group" aria-label="Examples">
     <button class="small" disabled={study.f is none} on.click={study.show_discriminant(none)}>

@@ -4,10 +4,8 @@ import ../rules/reduction { Reduction }
 import ../state/study
 import ../text/link { opening_f, opening_g }
 import ../text/notation
-import ./form_fields { FormFields }
-import ./matrix_box { MatrixBox }
-
-data Example { key label: Text, f: Form, g: Form }
+import ./facts { MatrixFact, Outcome }
+import ./pair_inputs { Example, PairInputs }
 
 const examples: List<Example> = [
   Example { label: "Same class", f: opening_f, g: opening_g },
@@ -21,14 +19,7 @@ const examples: List<Example> = [
 ]
 
 pub view ComparePanel() {
-  <FormFields name="g" input={study.g_input} on.enter={study.enter_g(value)}/>
-  <div class="examples" role="group" aria-label="Examples">
-    for example in examples {
-      <button class="small" on.click={study.show_both(example.f, example.g)}>
-        {example.label}
-      </button>
-    }
-  </div>
+  <PairInputs examples={examples}/>
   if (study.f, study.g) is (some(f), some(g)) {
     <Comparison f={f} g={g}/>
   }
@@ -42,14 +33,10 @@ view Comparison(f: Reduction, g: Reduction) {
       if @verdict is :equivalent(_) { "Equivalent" } else { "Not equivalent" }
     </h2>
     <dl class="facts">
-      <Outcome name="f" reduced={f.end().form}/>
-      <Outcome name="g" reduced={g.end().form}/>
+      <Outcome name="f" reduced={f.end().form} note={discriminant_note(f)}/>
+      <Outcome name="g" reduced={g.end().form} note={discriminant_note(g)}/>
       if @verdict is :equivalent(matrix) {
-        <dt>"From f to g"</dt>
-        <dd id="matrix">
-          <MatrixBox matrix={matrix}/>
-          <small class="muted">"det = {matrix.determinant()}"</small>
-        </dd>
+        <MatrixFact label="From f to g" matrix={matrix}/>
         <dt>"g equals"</dt>
         <dd id="substitution">{notation.substitution(matrix)}</dd>
       }
@@ -58,12 +45,8 @@ view Comparison(f: Reduction, g: Reduction) {
   </section>
 }
 
-view Outcome(name: Str, reduced: Form) {
-  <dt>"{name} reduces to"</dt>
-  <dd class="outcome">
-    <span>{notation.triple(reduced)}</span>
-    <small class="muted">"D = {notation.integer(reduced.discriminant())}"</small>
-  </dd>
+fn discriminant_note(reduction: Reduction) -> Text {
+  "D = {notation.integer(reduction.end().form.discriminant())}"
 }
 
 fn reason(verdict: Verdict) -> Text {

@@ -4,10 +4,9 @@ import ../rules/form { Form }
 import ../state/study
 import ../text/link { opening_f, opening_g }
 import ../text/notation
-import ./form_fields { FormFields }
+import ./facts { Outcome }
 import ./identity { Identity }
-
-data Example { key label: Text, f: Form, g: Form }
+import ./pair_inputs { Example, PairInputs }
 
 const examples: List<Example> = [
   Example { label: "A square", f: opening_f, g: opening_g },
@@ -31,14 +30,7 @@ pub view ComposeButtons() {
 }
 
 pub view ComposePanel() {
-  <FormFields name="g" input={study.g_input} on.enter={study.enter_g(value)}/>
-  <div class="examples" role="group" aria-label="Examples">
-    for example in examples {
-      <button class="small" on.click={study.show_both(example.f, example.g)}>
-        {example.label}
-      </button>
-    }
-  </div>
+  <PairInputs examples={examples}/>
   if (study.f, study.g) is (some(f), some(g)) and obstacle(f.start, g.start) is some(why) {
     <p class="alert warning" role="alert">{objection(why, f.start, g.start)}</p>
   }
@@ -54,21 +46,19 @@ view Product(made: Composition) {
   <section class="card stack" aria-label="Product">
     <h2 id="product" aria-live="polite">"Product {notation.triple(product)}"</h2>
     <dl class="facts">
-      <Member label="f reduces to" form={made.f}/>
-      <Member label="g reduces to" form={made.g}/>
+      <OutcomeWithOrder name="f" reduced={made.f}/>
+      <OutcomeWithOrder name="g" reduced={made.g}/>
       <dt>"Composite F"</dt>
       <dd id="composite">{notation.triple(made.composite)}</dd>
-      <Member label="F reduces to" form={product}/>
+      <OutcomeWithOrder name="F" reduced={product}/>
     </dl>
   </section>
 }
 
-view Member(label: Str, form: Form) {
-  <dt>{label}</dt>
-  <dd class="outcome">
-    <span>{notation.triple(form)}</span>
-    <small class="muted">"order {order(form)}"</small>
-  </dd>
+// An order can take thousands of products. In a view of its own, it's counted again only when its
+// form changes.
+view OutcomeWithOrder(name: Str, reduced: Form) {
+  <Outcome name={name} reduced={reduced} note="order {order(reduced)}"/>
 }
 
 fn objection(why: Obstacle, f: Form, g: Form) -> Text {

@@ -2,7 +2,7 @@ import ../rules/reduction { Reduction }
 import ../state/playback
 import ../text/explanation
 import ../text/notation
-import ./matrix_box { MatrixBox }
+import ./facts { MatrixFact }
 
 pub view CurrentStep(name: Str, reduction: Reduction) {
   live step = reduction.steps[playback.step]
@@ -13,11 +13,7 @@ pub view CurrentStep(name: Str, reduction: Reduction) {
     <dl class="facts">
       <dt>"Equals"</dt>
       <dd id="substitution">{notation.substitution(@step.matrix, name: name)}</dd>
-      <dt>"Matrix so far"</dt>
-      <dd id="matrix">
-        <MatrixBox matrix={@step.matrix}/>
-        <small class="muted">"det = {@step.matrix.determinant()}"</small>
-      </dd>
+      <MatrixFact label="Matrix so far" matrix={@step.matrix}/>
       <dt>"Discriminant"</dt>
       <dd id="discriminant">{notation.integer(@step.form.discriminant())}</dd>
       <dt>"Root τ"</dt>

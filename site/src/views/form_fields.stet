@@ -1,6 +1,7 @@
 import ../state/playback
 import ../text/entry { Entry }
 import ../text/link { Input, fields }
+import ./refusal { Refusal }
 
 // The three coefficients, set in the polynomial that they belong to.
 pub view FormFields(name: Literal, input: Input<Entry>, on.enter: Entry) {
@@ -33,13 +34,7 @@ pub view FormFields(name: Literal, input: Input<Entry>, on.enter: Entry) {
       <span><i>"y"</i>"²"</span>
     </div>
     if @entry.read() is :invalid(problem) {
-      <p class="alert warning" role="alert">
-        if input is :garbled(_) {
-          "The form {name} in this link couldn't be read. Enter it again."
-        } else {
-          {problem}
-        }
-      </p>
+      <Refusal subject="form {name}" problem={problem} is_garbled={input is :garbled(_)}/>
     }
   </fieldset>
 }
