@@ -42,6 +42,13 @@ pub fn Form.is_reduced(self) -> Bool {
   -@a < @b <= @a and (@a < @c or (@a == @c and @b >= 0))
 }
 
+// Says whether a reduced form's root is on the boundary of the fundamental domain.
+pub fn Form.is_on_boundary(self) -> Bool {
+  claim if @is_reduced() { result == not (max(@b, -@b) < @a < @c) }
+
+  @b == @a or @a == @c
+}
+
 // Returns the form after this change of variables, or none if that's past the limit.
 pub fn Form.transformed(self, matrix: Matrix) -> Form? {
   claim if result is some(form) { carries(matrix, self, form) }

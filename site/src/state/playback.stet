@@ -67,6 +67,9 @@ pub fn play_or_pause() {
   }
 }
 
+// Of two reductions, the shorter one waits at its last step.
+pub fn step_in(reduction: Reduction) -> Int { min(@step, reduction.move_count()) }
+
 pub fn root_now(reduction: Reduction) -> Point {
   index = whole(@position.floor())
   (from, to) = (root_at(reduction, index), root_at(reduction, index + 1))

@@ -34,7 +34,7 @@ fn of_flip(form: Form) -> Text {
 }
 
 fn of_reduced(form: Form, name: Str) -> Text {
-  place = if form.b == form.a or form.a == form.c {
+  place = if form.is_on_boundary() {
     "The root is on the boundary of the golden tile, where the form with b ≥ 0 is the one kept."
   } else {
     "|b| < a < c, so the root is inside the golden tile."

@@ -3,6 +3,7 @@ import extra/data_table { Query }
 
 import ../rules/class_group { ClassGroup }
 import ../rules/classes { common_factor }
+import ../rules/composition { is_principal }
 import ../rules/form { Form }
 import ../state/census
 import ../state/study
@@ -80,8 +81,8 @@ view Cell(line: Line, field: Str) {
 view Notes(form: Form) {
   <span class="notes">
     if census.own_form == form { <span class="badge own">"class of f"</span> }
-    if form.a == 1 { <span class="badge">"principal"</span> }
-    if form.b == form.a or form.a == form.c { <span class="badge">"boundary"</span> }
+    if is_principal(form) { <span class="badge">"principal"</span> }
+    if form.is_on_boundary() { <span class="badge">"boundary"</span> }
     if common_factor(form) > 1 { <span class="badge">"factor {common_factor(form)}"</span> }
   </span>
 }

@@ -5,7 +5,7 @@ import ./matrix_box { MatrixBox }
 
 // Every step of a reduction, with the change of variables so far.
 pub view Chain(name: Literal, reduction: Reduction) {
-  live index = min(playback.step, reduction.move_count())
+  live index = playback.step_in(reduction)
 
   <ol class="chain form-{name}" aria-label="The steps of {name}">
     for at, step in reduction.steps key at {

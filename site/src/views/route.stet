@@ -30,7 +30,7 @@ pub view CompositeRoute(made: Composition) {
 
 view Route(name: Literal, reduction: Reduction) {
   live stops = reduction.steps.map(step => root_of(step.form))
-  live index = min(playback.step, reduction.move_count())
+  live index = playback.step_in(reduction)
   live current = reduction.steps[@index]
 
   // The moves that are left name the tile exactly, even for a root that's on an edge.
@@ -56,6 +56,6 @@ view Route(name: Literal, reduction: Reduction) {
 }
 
 fn mark_of(name: Literal, reduction: Reduction) -> Mark {
-  step = reduction.steps[min(playback.step, reduction.move_count())]
+  step = reduction.steps[playback.step_in(reduction)]
   Mark { name, point: playback.root_now(reduction), form: step.form }
 }
