@@ -1,4 +1,4 @@
-main {
+.page {
   display: grid;
   grid-template-columns: minmax(0, 1fr);
   gap: 1.1rem;

@@ -3,7 +3,6 @@ import widgets/shortcuts
 import widgets/tabs
 
 import ./state/playback
-import ./state/presses
 import ./state/study
 import ./text/topic { Topic }
 import ./views/census_panel { CensusPanel }
@@ -13,6 +12,7 @@ import ./views/form_fields { FormFields }
 import ./views/guide { Guide }
 import ./views/reduce_panel { ReducePanel }
 import ./views/stage { CensusStage, CompareStage, ComposeStage, ReduceStage }
+import ./views/stray_clicks { GuardedMain }
 
 // The built page works from any folder.
 const config = site.Config { base: "./" }
@@ -37,7 +37,7 @@ view Page() {
     }
   }
 
-  <main on.keydown={press(event)} on.pointerdown={presses.note(event)}>
+  <GuardedMain class="page" on.keydown={press(event)}>
     // The tabs have their own use for the arrow keys.
     <header on.keydown={if event.key.starts_with("Arrow") { event.stop_propagation() }}>
       <hgroup>
@@ -75,5 +75,5 @@ view Page() {
       </div>
     </tabs.Panel>
     <Guide/>
-  </main>
+  </GuardedMain>
 }

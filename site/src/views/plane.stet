@@ -5,8 +5,8 @@ import ../geometry/tiling { Tile, tile_at, visible_tiles }
 import ../geometry/viewport { Pixel, Viewport }
 import ../rules/form { Form }
 import ../state/camera
-import ../state/presses
 import ./orbit { Offer, Orbit }
+import ./stray_clicks
 import ./tiles { Axis, Domain, Tiles }
 
 const axis_height = 30.0
@@ -50,15 +50,18 @@ pub view Plane(label: Str, reduced: Form? = none, on.pick: Form, children: view(
   }
 
   fn lift_pointer(event: PointerEvent) {
-    if not @pointers.lift(event) or presses.is_stray { return }
-    (_, form) = offer_at(@viewport, pixel_of(event), reduced) else return
+    if @pointers.lift(event) {
+      stray_clicks.pick_tile_unless_stray(() => pick_at(pixel_of(event)))
+    }
+  }
+
+  fn pick_at(pixel: Pixel) -> Bool {
+    (_, form) = offer_at(@viewport, pixel, reduced) else return false
 
     // A finger can't hover, so a tile that has no form to pick stays marked after the tap.
-    @hovered = if form is none { pixel_of(event) } else { none }
-    if form is some(picked) {
-      presses.note_tile()
-      on.pick(picked)
-    }
+    @hovered = if form is none { pixel } else { none }
+    on.pick(form else return false)
+    true
   }
 
   fn follow(motion: gestures.Motion, event: PointerEvent) {
