@@ -1,7 +1,8 @@
 import ../geometry/point { root_of }
+import ../rules/form { Form }
 import ../state/camera
 import ../state/census
-import ./markers { Mark, Markers }
+import ./markers { Mark, Markers, Owner }
 import ./orbit { dots }
 
 // The roots of all the listed forms.
@@ -21,10 +22,14 @@ pub view CensusRoots() {
 
 fn marks() -> List<Mark> {
   var found = List<Mark>()
-  if census.own_form is some(form) { found.push(Mark { name: "f", point: root_of(form), form }) }
+  if census.own_form is some(form) { found.push(mark_of(:f, form)) }
   if census.picked is some(form) and census.own_form != form {
-    found.push(Mark { name: "", point: root_of(form), form })
+    found.push(mark_of(:listed_form, form))
   }
 
   found
+}
+
+fn mark_of(owner: Owner, form: Form) -> Mark {
+  Mark { owner, point: root_of(form), kind: :captioned(form) }
 }

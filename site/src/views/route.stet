@@ -5,30 +5,30 @@ import ../rules/composition { Composition }
 import ../rules/reduction { Reduction }
 import ../state/camera
 import ../state/playback
-import ./markers { Mark, Markers }
+import ./markers { Mark, Markers, Owner }
 
 // The hops of each form's root, with the root itself wherever it has got to.
 pub view Routes(f: Reduction?, g: Reduction? = none) {
-  live marks = [f.map(it => mark_of("f", it)), g.map(it => mark_of("g", it))].filter_map(it => it)
+  live marks = [f.map(it => mark_of(:f, it)), g.map(it => mark_of(:g, it))].filter_map(it => it)
 
-  if f is some(reduction) { <Route name="f" reduction={reduction}/> }
-  if g is some(reduction) { <Route name="g" reduction={reduction}/> }
+  if f is some(reduction) { <Route owner={:f} reduction={reduction}/> }
+  if g is some(reduction) { <Route owner={:g} reduction={reduction}/> }
   <Markers marks={@marks}/>
 }
 
 // The hops of a composite's root, among the roots of the two forms that made it.
 pub view CompositeRoute(made: Composition) {
   live marks = [
-    Mark { name: "f", point: root_of(made.f), form: none },
-    Mark { name: "g", point: root_of(made.g), form: none },
-    mark_of("F", made.reduction),
+    Mark { owner: :f, point: root_of(made.f), kind: :landmark },
+    Mark { owner: :g, point: root_of(made.g), kind: :landmark },
+    mark_of(:composite, made.reduction),
   ]
 
-  <Route name="F" reduction={made.reduction}/>
+  <Route owner={:composite} reduction={made.reduction}/>
   <Markers marks={@marks}/>
 }
 
-view Route(name: Literal, reduction: Reduction) {
+view Route(owner: Owner, reduction: Reduction) {
   live stops = reduction.steps.map(step => root_of(step.form))
   live index = playback.step_in(reduction)
   live current = reduction.steps[@index]
@@ -36,7 +36,7 @@ view Route(name: Literal, reduction: Reduction) {
   // The moves that are left name the tile exactly, even for a root that's on an edge.
   live tile = Tile(@current.matrix.inverse().times(reduction.end().matrix))
 
-  <g class="route form-{name}">
+  <g class="route form-{owner.letter}">
     if @tile != Tile.standard() {
       <path class="occupied" d={@tile.outline(camera.viewport)}/>
     }
@@ -55,7 +55,7 @@ view Route(name: Literal, reduction: Reduction) {
   </g>
 }
 
-fn mark_of(name: Literal, reduction: Reduction) -> Mark {
+fn mark_of(owner: Owner, reduction: Reduction) -> Mark {
   step = reduction.steps[playback.step_in(reduction)]
-  Mark { name, point: playback.root_now(reduction), form: step.form }
+  Mark { owner, point: playback.root_now(reduction), kind: :captioned(step.form) }
 }
