@@ -5,6 +5,7 @@ import ../geometry/tiling { Tile }
 import ../geometry/viewport { Viewport }
 import ../rules/form { Form }
 import ../text/notation
+import ./picking { Offer }
 
 // Below this height the dots would run together.
 const lowest_dot_pixels = 7.0
@@ -22,14 +23,14 @@ pub fn dots(viewport: Viewport, points: [Point]) -> Text {
   points.filter(point => viewport.shows(point)).map(point => "M{place(viewport, point)}h0").join("")
 }
 
-// The tile under the pointer or the sight. It has no form if that would be past the limit.
-pub view Offer(viewport: Viewport, tile: Tile, form: Form?, verb: Str) {
-  <path class="offered-tile" d={tile.outline(viewport)}/>
-  if form is some(offered) {
+// The tile under the pointer or the sight.
+pub view OfferedTile(viewport: Viewport, offer: Offer, verb: Str) {
+  <path class="offered-tile" d={offer.tile.outline(viewport)}/>
+  if offer.form is some(offered) {
     <path class="offered-root" d={dots(viewport, [root_of(offered)])}/>
   }
   <text id="offer" class="outlined" x="16" y="28">
-    match form {
+    match offer.form {
       some(offered) => "{verb} for {notation.triple(offered)}"
       none => "This tile's form is too large."
     }
