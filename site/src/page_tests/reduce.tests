@@ -68,10 +68,12 @@ test "scrambling changes the form and keeps its class" {
   }
 }
 
+// This is the example in README.md.
 test "a form that begins with a flip is reduced in two moves" {
   tab = open("/?f=58_-41_9")
   expect tab.texts(css(".chain small, .chain .triple"))
     == ["start of f", "(58, −41, 9)", "flip S", "(9, 41, 58)", "shift T⁻²", "(9, 5, 12)"]
+  expect text_of(tab, ".chain .matrix span") == "1 0 0 1 0 −1 1 0 0 −1 1 −2"
   tab.click(css(".chain li:last-child button"))
   expect text_of(tab, "#polynomial") == "9x² + 5xy + 12y²"
   expect text_of(tab, "#substitution") == "f(−y, x − 2y)"
